@@ -1,0 +1,63 @@
+fn parse(text: Str) -> Properties<Id> {
+  var input = start(text)
+  properties = read_properties(edit input, (edit rest) => read_id(edit rest))
+  input.expect_end()
+  properties
+}
+
+fn reprinted(value: Str) -> Text { value_text(parse("\{ a = {value} }")["a"]) }
+
+fn mistake(text: Str) -> Text {
+  _ = parse(text) catch e { return "{e.line}:{e.column}: {e.message}" }
+  "no mistake"
+}
+
+test "each kind of value is printed as it was written" {
+  value = each(
+    "-12",
+    "true",
+    "false",
+    `""`,
+    `"é $5 # \"\\\n\t"`,
+    "@net-1",
+    `"a${@net-1}$${@b}"`,
+    `"\${a}"`,
+    `"\u{1b}[2J"`,
+    "[]",
+    `[1, "a", @net-1]`,
+  )
+  expect reprinted(value) == value
+}
+
+test "spellings of the same value are equal" {
+  expect parse(`{ a = "${ @n }" b = "\u{41}\$" c = [1,] }`) == parse(`{c=[01] b="A$" a=@n}`)
+  expect parse("\u{feff}\{ # note\r\n a = 1\r\n}") == parse(`{ a = 1 }`)
+  expect parse(`{ a = "@n" }`) != parse(`{ a = @n }`)
+}
+
+test "any text reads back, with a link on either side" (texts: List<Text?>) {
+  var pieces = List<Piece<Id>>()
+  for text in texts {
+    values.add_piece(
+      edit pieces,
+      if text is some(t) { :literal(t) } else { :link(Id { word: "n" }) },
+    )
+  }
+
+  value: Value<Id> = :one(:string(pieces))
+  expect parse("\{ a = {value_text(value)} }")["a"] == value
+  expect value.links().size == texts.count(text => text is none)
+}
+
+test "a mistake is reported where it is" {
+  expect mistake("\{\n a = 1\n a = 2 }") == "3:2: a is set twice"
+  expect mistake(`{ id = 1 }`) == "1:3: id can't be set: it's given at creation"
+  expect mistake("\{ a = \"b\n\" }") == "1:9: this text has no closing quote"
+  expect mistake(`{ a = [[1]] }`) == "1:8: a list can't hold another list"
+  expect mistake(`{ a = [1 2] }`) == "1:10: expected a comma or the ] that ends the list"
+  expect mistake(`{ a = 1`) == "1:8: expected a property's name or the } that ends the block"
+  expect mistake("\{ a = {each("1.5", "10GB", "9223372036854775808")} }")
+    == "1:7: expected a 64-bit whole number (text goes in quotes)"
+  expect mistake(each(`{ a = "\q" }`, `{ a = "\u{d800}" }`))
+    == `1:9: expected n, t, ", \, $ or u{hex} after the backslash`
+}
