@@ -1,0 +1,146 @@
+// Reads the declarations, and follows each reference until only ids are left to be filled in.
+//
+//     subnet.web {
+//       network = network.main.id
+//       name = "${network.main.name}-web"
+//     }
+import graph
+import scan { Scanner }
+import ./syntax
+import ./values { Address, Item, Layout, Piece, Properties, Value }
+
+// One property of one resource, such as network.main.name.
+data Slot { address: Address, property: Text }
+
+Slot is Shown {
+  fn text(self) -> Text { "{@address}.{@property}" }
+}
+
+data Reference { target: Slot, offset: Size }
+
+type Declared = Map<Address, Properties<Reference>>
+
+// Every link in the result is to a resource that's in it.
+pub fn parse(text: Str) -> Layout {
+  var source = syntax.start(text)
+  declared = read_declarations(edit source)
+
+  var resolved = Map<Slot, Value<Address>>()
+  for slot in resolution_order(declared, source) {
+    resolved[slot] = resolve(declared[slot.address][slot.property], resolved, source)
+  }
+
+  var layout = Layout()
+  for address, properties in declared {
+    layout[address] =
+      Map.of(properties.keys(), property => { (property, resolved[Slot { address, property }]) })
+  }
+
+  layout
+}
+
+fn read_declarations(edit input: Scanner) -> Declared {
+  var declared = Declared()
+  while input.skip_to_token() is not none {
+    start = input.offset()
+    address = syntax.read_address(edit input)
+    if declared.has(address) { fail input.error_at(start, "{address} is declared twice") }
+    declared[address] = syntax.read_properties(edit input, (edit rest) => read_reference(edit rest))
+  }
+
+  declared
+}
+
+fn read_reference(edit input: Scanner) -> Reference {
+  offset = syntax.next_offset(edit input)
+  address = syntax.read_address(edit input, "a value, as in \"text\", 8, true or network.main.id")
+  property = syntax.read_member(edit input, "a property after {address}, as in {address}.id")
+  Reference { target: Slot { address, property }, offset }
+}
+
+// Puts each property after those that it copies. Ids add nothing to the order, so two resources may
+// refer to each other as long as no property depends on itself.
+fn resolution_order(declared: Declared, source: Scanner) -> List<Slot> {
+  var slots = List<Slot>(), copies = List<(Slot, Slot)>()
+  for address, properties in declared {
+    for property, value in properties {
+      slot = Slot { address, property }
+      for reference in value.links() {
+        check_target(reference, declared, source)
+        if reference.target.property != "id" { copies.push((slot, reference.target)) }
+      }
+
+      slots.push(slot)
+    }
+  }
+
+  match graph.dependency_order(slots, copies) {
+    :sorted(order) => order
+    :cycle(cycle) => {
+      first = cycle[0]
+      culprit = declared[first.address][first.property].links()
+          .first_where(reference => reference.target == cycle[1 % cycle.size])
+        else panic("each property in a cycle refers to the next")
+      path = cycle.map(slot => "{slot}").join(" -> ")
+      fail source.error_at(culprit.offset, "a property depends on itself: {path} -> {first}")
+    }
+  }
+}
+
+fn check_target(reference: Reference, declared: Declared, source: Scanner) {
+  target = reference.target
+  properties = declared.get(target.address)
+    else fail source.error_at(reference.offset, "{target.address} isn't declared")
+  if target.property != "id" and not properties.has(target.property) {
+    fail source.error_at(reference.offset, "{target.address} has no property {target.property}")
+  }
+}
+
+type Resolved = Map<Slot, Value<Address>>
+
+fn resolve(value: Value<Reference>, resolved: Resolved, source: Scanner) -> Value<Address> {
+  match value {
+    :one(item) => resolve_item(item, resolved, source)
+    :list(items) => :list(items.flat_map(item => match resolve_item(item, resolved, source) {
+      :one(only) => List.filled(1, only)
+      :list(spliced) => spliced
+    }))
+  }
+}
+
+fn resolve_item(item: Item<Reference>, resolved: Resolved, source: Scanner) -> Value<Address> {
+  match item {
+    :number(number) => :one(:number(number))
+    :flag(flag) => :one(:flag(flag))
+    :string([:link(reference)]) => look_up(reference.target, resolved)
+    :string(pieces) => :one(:string(interpolate(pieces, resolved, source)))
+  }
+}
+
+fn interpolate(
+  pieces: [Piece<Reference>],
+  resolved: Resolved,
+  source: Scanner,
+) -> List<Piece<Address>> {
+  var out = List<Piece<Address>>()
+  for piece in pieces {
+    match piece {
+      :literal(text) => values.add_piece(edit out, :literal(text))
+      :link(reference) => match look_up(reference.target, resolved) {
+        :one(:number(number)) => values.add_piece(edit out, :literal("{number}"))
+        :one(:flag(flag)) => values.add_piece(edit out, :literal("{flag}"))
+        :one(:string(inner)) => for part in inner { values.add_piece(edit out, part) }
+        :list(_) => {
+          message = "{reference.target} is a list, which can't go inside a text"
+          fail source.error_at(reference.offset, message)
+        }
+      }
+    }
+  }
+
+  out
+}
+
+fn look_up(target: Slot, resolved: Resolved) -> Value<Address> {
+  if target.property == "id" { :one(:string([:link(target.address)])) } else { resolved[target] }
+}

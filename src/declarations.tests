@@ -1,0 +1,50 @@
+// Returns what x.a.value comes to, with each id shown as its resource's address.
+fn resolved_value(value: Str) -> Text {
+  layout = parse(
+    "x.a \{ value = {value} }"
+      + `x.b { port = 80  open = true  name = x.c.name  peer = x.c.id  tags = ["t", x.c.id] }`
+      + `x.c { name = "c"  empty = ""  url = "http://${x.c.id}/" }`
+  )
+
+  syntax.value_text(layout[Address { kind: "x", name: "a" }]["value"])
+}
+
+fn mistake(text: Str) -> Text {
+  _ = parse(text) catch e { return "{e.line}:{e.column}: {e.message}" }
+  "no mistake"
+}
+
+test "a reference takes the value that it leads to, wherever that's declared" {
+  expect resolved_value("x.b.port") == "80"
+  expect resolved_value(`"${x.b.port}"`) == "80"
+  expect resolved_value("x.b.name") == `"c"`
+  expect resolved_value(`"${x.b.name}:${x.b.port}:${x.b.open}"`) == `"c:80:true"`
+  expect resolved_value("[1, x.b.tags, x.b.port]") == `[1, "t", x.c, 80]`
+}
+
+test "an id stays a link, however it's reached" {
+  expect resolved_value("x.a.id") == "x.a"
+  expect resolved_value("x.b.peer") == "x.c"
+  expect resolved_value(`"${x.c.empty}${x.b.peer}"`) == "x.c"
+  expect resolved_value(`"<${x.c.url}>"`) == `"<http://${x.c}/>"`
+}
+
+test "resources may copy from each other if no property depends on itself" {
+  expect parse("x.a \{ p = 1  q = x.b.p } x.b \{ p = 2  q = x.a.p }")
+    == parse("x.a \{ p = 1  q = 2 } x.b \{ p = 2  q = 1 }")
+}
+
+test "a mistake is reported where it is" {
+  expect mistake("x.a \{}\nx.a \{}") == "2:1: x.a is declared twice"
+  expect mistake(`x.a { p = x.b.id }`) == "1:11: x.b isn't declared"
+  expect mistake(`x.a { p = "${x.a.q}" }`) == "1:14: x.a has no property q"
+  expect mistake(`x.a { p = x.a }`) == "1:14: expected a property after x.a, as in x.a.id"
+  expect mistake(`x.a { p = small }`)
+    == `1:11: expected a value, as in "text", 8, true or network.main.id`
+  expect mistake(`x.a { p = [] q = "-${x.a.p}" }`)
+    == "1:22: x.a.p is a list, which can't go inside a text"
+  expect mistake(`x.a { p = x.a.p }`) == "1:11: a property depends on itself: x.a.p -> x.a.p"
+  expect mistake(`x.a { p = [x.b.id, x.b.q] } x.b { q = x.a.p }`)
+    == "1:20: a property depends on itself: x.a.p -> x.b.q -> x.a.p"
+  expect mistake(`server web {}`) == "1:1: expected a resource, as in server.web"
+}
