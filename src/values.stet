@@ -39,16 +39,31 @@ pub fn add_piece<L>(edit pieces: List<Piece<L>>, take piece: Piece<L>) {
   pieces.push(piece)
 }
 
+spec fn Item.mentions<L: Equal>(self, link: L) -> Bool {
+  self is :string(pieces) and any piece in pieces { piece is :link(held) and held == link }
+}
+
+pub spec fn Value.mentions<L: Equal>(self, link: L) -> Bool {
+  match self {
+    :one(item) => item.mentions(link)
+    :list(items) => any item in items { item.mentions(link) }
+  }
+}
+
 fn Piece.as_link<L: Copy>(self) -> L? {
   if self is :link(link) { link } else { none }
 }
 
-fn Item.links<L: Copy>(self) -> List<L> {
+fn Item.links<L: Copy + Equal>(self) -> List<L> {
+  claim every link: L { result.has(link) == @mentions(link) }
+
   if self is :string(pieces) { pieces.filter_map(piece => piece.as_link()) } else { [] }
 }
 
 // Returns every link in the value, in order.
-pub fn Value.links<L: Copy>(self) -> List<L> {
+pub fn Value.links<L: Copy + Equal>(self) -> List<L> {
+  claim every link: L { result.has(link) == @mentions(link) }
+
   match self {
     :one(item) => item.links()
     :list(items) => items.flat_map(item => item.links())
