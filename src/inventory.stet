@@ -167,3 +167,8 @@ pub fn Inventory.delete(edit self, id: Id) {
   unlist_referrer(edit @referrers, id, ids_in(resource.properties))
   @resources.swap_remove(id)
 }
+
+// Returns every id, in the alphabetical order of the resources' addresses.
+pub fn Inventory.ids_by_address(self) -> List<Id> {
+  @resources.keys().sorted_by(id => @resources[id].address)
+}

@@ -5,6 +5,8 @@
 // The name that a person gives a resource, such as server.web. It outlasts a replacement.
 pub data Address { kind: Text, name: Text }
 
+pub Address is Ordered
+
 pub Address is Shown {
   fn text(self) -> Text { "{@kind}.{@name}" }
 }

@@ -1,0 +1,65 @@
+// The inventory as a file. An empty file is an empty inventory.
+//
+//     last_id 2
+//
+//     subnet.web @subnet-2 {
+//       network = @network-1
+//     }
+import codec
+import sha256
+import ./inventory { Inventory, Resource }
+import ./syntax
+import ./values { Address, Id }
+
+// No two resources in the result have the same address.
+pub fn parse(text: Str) -> Inventory {
+  var input = syntax.start(text), resources = Map<Id, Resource>(), addresses = Set<Address>()
+  var first_mentions = Map<Id, Size>(), last_number = 0
+  if syntax.eat_keyword(edit input, "last_id") { last_number = syntax.read_number(edit input) }
+
+  while input.skip_to_token() is not none {
+    start = input.offset()
+    address = syntax.read_address(edit input)
+    id = syntax.read_id(edit input)
+    if not addresses.add(address) { fail input.error_at(start, "{address} is listed twice") }
+    if resources.has(id) { fail input.error_at(start, "two resources have the id {id}") }
+
+    properties = syntax.read_properties(edit input, (edit rest) => {
+      offset = syntax.next_offset(edit rest)
+      target = syntax.read_id(edit rest, "a value, as in \"text\", 8, true or @network-1")
+      if not first_mentions.has(target) { first_mentions[target] = offset }
+      target
+    })
+
+    // A file that was written by hand may have ids like ours, and no last_id.
+    if id.word.strip_prefix("{address.kind}-")?.to_int() is some(number) {
+      last_number = max(last_number, number)
+    }
+
+    resources[id] = Resource { address, properties }
+  }
+
+  Inventory(resources, last_number) catch refusal {
+    :missing(id) = refusal else panic("only a missing id makes a new inventory invalid")
+    fail input.error_at(first_mentions[id], "no resource has the id {id}")
+  }
+}
+
+// Resources and properties are sorted, so that equal inventories have the same text.
+pub fn text(inventory: Inventory) -> Text {
+  var out = "last_id {inventory.last_number}\n"
+  for id in inventory.ids_by_address() {
+    resource = inventory.resources[id]
+    lines = resource.properties.keys()
+      .sorted()
+      .map(name => { "{name} = {syntax.value_text(resource.properties[name])}" })
+
+    out.add("\n")
+    out.add(syntax.block_text("{resource.address} {id}", lines))
+  }
+
+  out
+}
+
+// Identifies what an inventory holds, whatever the comments, spacing and order in its file.
+pub fn fingerprint(inventory: Inventory) -> Text { codec.hex(sha256.sha256(text(inventory))[..16]) }

@@ -1,0 +1,43 @@
+const sample = """
+  last_id 9
+
+  network.main @net-a1 \{}
+
+  server.web @server-4 \{
+    network = @net-a1
+    ports = [80, 443]
+    url = "http://$\{@server-4}/"
+  }
+
+  """
+
+fn mistake(source: Str) -> Text {
+  _ = parse(source) catch e { return "{e.line}:{e.column}: {e.message}" }
+  "no mistake"
+}
+
+test "an inventory is written as it was read" {
+  expect text(parse(sample)) == sample
+  expect text(parse("")) == "last_id 0\n"
+}
+
+test "new ids start after those in a file that was written by hand" {
+  expect parse("server.a @server-41 \{} server.b @i-900 \{}").last_number == 41
+}
+
+test "the fingerprint depends on the contents alone" {
+  original = fingerprint(parse(sample))
+  shuffled = `last_id 9 server.web @server-4 { ports=[80,443] url="http://${@server-4}/"`
+    + ` network=@net-a1 } network.main @net-a1 {} # a comment`
+  expect fingerprint(parse(shuffled)) == original
+
+  (was, now) = each(("443", "444"), ("net-a1", "net-a2"), ("last_id 9", "last_id 10"), ("web", "w"))
+  expect fingerprint(parse(sample.replace(was, now))) != original
+}
+
+test "a mistake is reported where it is" {
+  expect mistake("x.a @1 \{}\nx.a @2 \{}") == "2:1: x.a is listed twice"
+  expect mistake("x.a @1 \{}\nx.b @1 \{}") == "2:1: two resources have the id @1"
+  expect mistake(`x.a @1 { p = [@1, @2] }`) == "1:19: no resource has the id @2"
+  expect mistake(`x.a { p = 1 }`) == "1:5: expected an id, as in @server-1"
+}
