@@ -6,6 +6,7 @@
 //     }
 import graph
 import scan { Scanner }
+import ./ordering { Need }
 import ./syntax
 import ./values { Address, Item, Layout, Piece, Properties, Value }
 
@@ -20,7 +21,8 @@ data Reference { target: Slot, offset: Size }
 
 type Declared = Map<Address, Properties<Reference>>
 
-// Every link in the result is to a resource that's in it.
+// Every link in the result is to a resource that's in it. Apart from cycles, each resource comes
+// after those that it names.
 pub fn parse(text: Str) -> Layout {
   var source = syntax.start(text)
   declared = read_declarations(edit source)
@@ -31,7 +33,8 @@ pub fn parse(text: Str) -> Layout {
   }
 
   var layout = Layout()
-  for address, properties in declared {
+  for address in reading_order(declared) {
+    properties = declared[address]
     layout[address] =
       Map.of(properties.keys(), property => { (property, resolved[Slot { address, property }]) })
   }
@@ -85,6 +88,20 @@ fn resolution_order(declared: Declared, source: Scanner) -> List<Slot> {
       fail source.error_at(culprit.offset, "a property depends on itself: {path} -> {first}")
     }
   }
+}
+
+// A copied value leaves no link behind, so this is the last chance to put its source first.
+fn reading_order(declared: Declared) -> List<Address> {
+  var needs = List<Need>()
+  for holder, properties in declared {
+    for _, value in properties {
+      for link in value.links() {
+        needs.push(Need { holder, target: link.target.address, is_firm: false })
+      }
+    }
+  }
+
+  ordering.order(declared.keys(), needs) catch _ { panic("a ring is made of firm needs") }
 }
 
 fn check_target(reference: Reference, declared: Declared, source: Scanner) {

@@ -34,6 +34,11 @@ test "resources may copy from each other if no property depends on itself" {
     == parse("x.a \{ p = 1  q = 2 } x.b \{ p = 2  q = 1 }")
 }
 
+test "a resource comes after one that it copies from" {
+  expect parse(`x.a { p = x.c.p } x.b {} x.c { p = 1 }`).keys().map(address => address.name)
+    == ["b", "c", "a"]
+}
+
 test "a mistake is reported where it is" {
   expect mistake("x.a \{}\nx.a \{}") == "2:1: x.a is declared twice"
   expect mistake(`x.a { p = x.b.id }`) == "1:11: x.b isn't declared"
