@@ -1,0 +1,118 @@
+// Applies a script to an inventory, filling in each placeholder as its resource is created.
+import ./fixed { Fixed }
+import ./inventory { Inventory, Resource }
+import ./inventory_file
+import ./script { Changes, Handle, Script, Step }
+import ./values { Address, Id }
+
+type Problem =
+  | not_created_yet(Address)
+  | created_twice
+  | other_resource(actual: Address)
+  | refused(inventory.Refusal)
+
+pub type Rejection = stale | bad_step(number: Int, message: Text) | shared_address(Address)
+
+// The log has a line for each step, with its real id.
+pub data Outcome { inventory: Inventory, log: List<Text> }
+
+type Run { inventory: Inventory, created: Map<Address, Id> = Map() }
+
+// The given inventory is left alone, so a script that's rejected partway through has no effect.
+pub fn apply(script: Script, before: Inventory, fixed: Fixed) -> Outcome {
+  claim if succeeds { script.fingerprint == inventory_file.fingerprint(before) }
+
+  if script.fingerprint != inventory_file.fingerprint(before) { fail Rejection.stale }
+
+  var run = Run { inventory: before }, log = List<Text>()
+  for at, step in script.steps {
+    line = run.perform(step, fixed) catch failure {
+      problem = match failure {
+        Problem(problem) => problem
+        inventory.Refusal(refusal) => Problem.refused(refusal)
+      }
+
+      fail Rejection.bad_step(at + 1, "{step.heading()}: {run.describe(problem)}")
+    }
+
+    log.push(line)
+  }
+
+  // An old resource and its replacement share an address, but only until the script ends.
+  var addresses = Set<Address>()
+  for _, resource in run.inventory.resources {
+    if not addresses.add(resource.address) { fail Rejection.shared_address(resource.address) }
+  }
+
+  Outcome { inventory: take run.inventory, log }
+}
+
+fn Run.perform(edit self, step: Step, fixed: Fixed) -> Text {
+  match step {
+    :create(address, properties) => {
+      if @created.has(address) { fail Problem.created_twice }
+      filled = values.map_links(properties, handle => @id_of(handle))
+      id = @inventory.create(Resource { address, properties: filled })
+      @created[address] = id
+      "created {address} {id}"
+    }
+    :update(address, target, changes) => {
+      id = @id_of(target)
+      @check_address(id, address)
+      @inventory.update(id, @changed_properties(id, changes), fixed)
+      "updated {address} {id}"
+    }
+    :delete(address, id) => {
+      @check_address(id, address)
+      @inventory.delete(id)
+      "deleted {address} {id}"
+    }
+  }
+}
+
+fn Run.id_of(self, handle: Handle) -> Id {
+  match handle {
+    :known(id) => id
+    :placeholder(address) => @created.get(address) else fail Problem.not_created_yet(address)
+  }
+}
+
+// A reviewer goes by the address, so a step mustn't name one resource and act on another.
+fn Run.check_address(self, id: Id, address: Address) {
+  resource = @inventory.resources.get(id) else fail Problem.refused(:missing(id))
+  if resource.address != address { fail Problem.other_resource(resource.address) }
+}
+
+fn Run.changed_properties(self, id: Id, changes: Changes) -> values.Properties<Id> {
+  var properties = copy @inventory.resources[id].properties
+  for name, change in changes {
+    match change {
+      :set(value) => properties[name] = value.map_links(handle => @id_of(handle))
+      :unset => { properties.swap_remove(name) }
+    }
+  }
+
+  properties
+}
+
+fn Run.describe(self, problem: Problem) -> Text {
+  match problem {
+    :not_created_yet(address) => "no earlier step creates {address}"
+    :created_twice => "an earlier step has created it"
+    :other_resource(actual) => "that id belongs to {actual}"
+    :refused(:missing(id)) => "no resource has the id {id}"
+    :refused(:still_referred_to(id)) => "{@inventory.resources[id].address} {id} still refers to it"
+    :refused(:fixed_property(name)) => "{name} can't be changed in place"
+    :refused(:out_of_ids) => "last_id is too large to make another id"
+  }
+}
+
+pub Rejection is Shown {
+  fn text(self) -> Text {
+    match self {
+      :stale => "the inventory isn't the one that this script was planned for, so plan again"
+      :bad_step(number, message) => "step {number}, {message}"
+      :shared_address(address) => "the script would leave two resources named {address}"
+    }
+  }
+}

@@ -1,0 +1,56 @@
+const start = """
+  network.main @network-1 \{ cidr = "a" }
+  server.web @server-2 \{ network = @network-1  ttl = 5 }
+  """
+
+fn applied(steps: Str) -> Outcome {
+  before = inventory_file.parse(start)
+  text = "for inventory {inventory_file.fingerprint(before)} {steps} end"
+  apply(script.parse(text), before, fixed.parse("network.cidr"))
+}
+
+fn rejection(steps: Str) -> Text {
+  _ = applied(steps) catch Rejection(rejection) { return rejection.text() }
+  "accepted"
+}
+
+test "placeholders are filled in as their resources are created" {
+  outcome = applied(
+    `create network.main { cidr = "b" }`
+      + ` update server.web @server-2 { network = "in ${<network.main.id>}"  ttl = unset }`
+      + ` delete network.main @network-1`
+  )
+
+  expect outcome.log == [
+    "created network.main @network-3",
+    "updated server.web @server-2",
+    "deleted network.main @network-1",
+  ]
+  expect outcome.inventory.resources
+    == inventory_file.parse(
+      `network.main @network-3 { cidr = "b" } server.web @server-2 { network = "in ${@network-3}" }`
+    ).resources
+}
+
+test "a script that was edited can't break the rules" {
+  expect rejection("delete network.main @network-1")
+    == "step 1, delete network.main @network-1: server.web @server-2 still refers to it"
+  expect rejection(`update network.main @network-1 { cidr = "b" }`)
+    == "step 1, update network.main @network-1: cidr can't be changed in place"
+  expect rejection(`create x.a { p = <x.b.id> } create x.b {}`)
+    == "step 1, create x.a: no earlier step creates x.b"
+  expect rejection(`delete server.web @server-2 create x.a { p = @server-2 }`)
+    == "step 2, create x.a: no resource has the id @server-2"
+  expect rejection("delete server.test @server-2")
+    == "step 1, delete server.test @server-2: that id belongs to server.web"
+  expect rejection(`update x.a @x-9 {}`) == "step 1, update x.a @x-9: no resource has the id @x-9"
+  expect rejection(`create x.a {} create x.a {}`)
+    == "step 2, create x.a: an earlier step has created it"
+  expect rejection(`create server.web {}`)
+    == "the script would leave two resources named server.web"
+}
+
+test "a script for another inventory is refused" {
+  other = Script { fingerprint: inventory_file.fingerprint(inventory_file.parse("")), steps: [] }
+  expect apply(other, inventory_file.parse(start), fixed.parse("")) fails :stale
+}
