@@ -1,7 +1,7 @@
 // The made-up inventory. Like a real provider, it refuses whatever would leave a reference dangling
 // or change a fixed property, no matter who wrote the script.
 import ./fixed { Fixed }
-import ./values { Address, Id, Properties }
+import ./values { Address, Id, Layout, Properties }
 
 pub data Resource { address: Address, properties: Properties<Id> }
 
@@ -171,4 +171,13 @@ pub fn Inventory.delete(edit self, id: Id) {
 // Returns every id, in the alphabetical order of the resources' addresses.
 pub fn Inventory.ids_by_address(self) -> List<Id> {
   @resources.keys().sorted_by(id => @resources[id].address)
+}
+
+// Describes the inventory by address. No two resources may share one, as they do while a script
+// runs.
+pub fn Inventory.layout(self) -> Layout {
+  Map.of(@ids_by_address(), id => {
+    resource = @resources[id]
+    (resource.address, values.map_links(resource.properties, target => @resources[target].address))
+  })
 }
