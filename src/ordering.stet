@@ -14,6 +14,14 @@ data Edge { holder: Int, target: Int, is_firm: Bool }
 // Meets every firm need, and every other need that isn't part of a cycle. If the given order
 // already meets them all, it's kept. Needs of or for other resources are ignored.
 pub fn order(addresses: [Address], needs: [Need]) -> List<Address> {
+  claim if succeeds {
+    every address in result { addresses.has(address) }
+  }
+
+  claim if addresses.is_empty() { succeeds }
+
+  if addresses.is_empty() { return [] }
+
   positions = Set.of(addresses)
   edges = needs.filter(need => need.is_firm or need.holder != need.target).filter_map(need => Edge {
     holder: try positions.position(need.holder),

@@ -32,6 +32,21 @@ type Planner {
 
 // `ids` has the id of each resource in `current`.
 pub fn plan(wanted: Layout, current: Layout, ids: Map<Address, Id>, fixed: Fixed) -> List<Planned> {
+  // A resource that's still declared is only deleted, or created anew, if its replacement is
+  // forced.
+  claim if succeeds {
+    every planned in result {
+      if planned.step.created_or_deleted() is some(address)
+          and wanted.has(address)
+          and current.has(address) {
+        replacements.find(wanted, current, fixed).has(address)
+      }
+    }
+  }
+
+  // There's nothing to do for an inventory that's as declared.
+  claim if wanted == current { succeeds and result.is_empty() }
+
   planner = Planner {
     wanted,
     current,
@@ -42,6 +57,14 @@ pub fn plan(wanted: Layout, current: Layout, ids: Map<Address, Id>, fixed: Fixed
 
   planner.creates() + planner.updates() + planner.deletes()
 }
+
+spec fn Planner.spares_kept(self, steps: [Planned]) -> Bool {
+  every planned in steps {
+    if planned.step.created_or_deleted() is some(address) { not @is_kept(address) }
+  }
+}
+
+spec fn Planner.is_settled(self) -> Bool { @wanted == @current and @replaced.is_empty() }
 
 fn Planner.is_kept(self, address: Address) -> Bool {
   @wanted.has(address) and @current.has(address) and not @replaced.has(address)
@@ -54,6 +77,9 @@ fn Planner.with_handles(self, value: Value<Address>) -> Value<Handle> {
 }
 
 fn Planner.creates(self) -> List<Planned> {
+  claim if succeeds { @spares_kept(result) }
+  claim if @is_settled() { succeeds and result.is_empty() }
+
   addresses = @wanted.keys().filter(address => not @is_kept(address))
   order = ordering.order(addresses, needs_of(addresses, @wanted, @fixed)) catch ring {
     fail Impossible.cant_create(ring.members)
@@ -83,6 +109,9 @@ fn Planner.creates(self) -> List<Planned> {
 }
 
 fn Planner.updates(self) -> List<Planned> {
+  claim @spares_kept(result)
+  claim if @is_settled() { result.is_empty() }
+
   var updates = List<Planned>()
   for address, properties in @wanted {
     if not @is_kept(address) { continue }
@@ -98,6 +127,8 @@ fn Planner.updates(self) -> List<Planned> {
 }
 
 fn Planner.changes(self, before: Properties<Address>, after: Properties<Address>) -> Changes {
+  claim if before == after and @replaced.is_empty() { result.is_empty() }
+
   var changes = Changes()
   for name, value in after {
     if before.get(name) != value or value.links().any(target => @replaced.has(target)) {
@@ -114,6 +145,9 @@ fn Planner.changes(self, before: Properties<Address>, after: Properties<Address>
 
 // Takes resources down in the reverse of an order in which they could be built.
 fn Planner.deletes(self) -> List<Planned> {
+  claim if succeeds { @spares_kept(result) }
+  claim if @is_settled() { succeeds and result.is_empty() }
+
   addresses = @current.keys().filter(address => not @is_kept(address)).reversed()
 
   // Referring to itself doesn't keep a resource from being deleted.

@@ -62,6 +62,7 @@ spec fn is_listed(ties: TiesByTarget, target: Address, tie: Tie) -> Bool {
 pub fn find(wanted: Layout, current: Layout, fixed: Fixed) -> Replacements {
   // Nothing is replaced without a true reason.
   claim are_forced(wanted, current, fixed, result)
+  claim if wanted == current { result.is_empty() }
 
   // Whatever has a reason is replaced.
   claim every address: Address, name: Text {

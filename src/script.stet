@@ -27,6 +27,13 @@ pub type Step =
 // The fingerprint is that of the inventory which the steps were planned for.
 pub data Script { fingerprint: Text, steps: List<Step> }
 
+pub spec fn Step.created_or_deleted(self) -> Address? {
+  match self {
+    :create(address, _) | :delete(address, _) => address
+    :update(_, _, _) => none
+  }
+}
+
 pub fn Step.heading(self) -> Text {
   match self {
     :create(address, _) => "create {address}"
