@@ -181,3 +181,8 @@ pub fn Inventory.layout(self) -> Layout {
     (resource.address, values.map_links(resource.properties, target => @resources[target].address))
   })
 }
+
+// Returns the id at each address. As with `layout`, no two resources may share one.
+pub fn Inventory.ids(self) -> Map<Address, Id> {
+  Map.of_pairs(@resources.map((id, resource) => (resource.address, id)))
+}

@@ -11,7 +11,11 @@ type Problem =
   | other_resource(actual: Address)
   | refused(inventory.Refusal)
 
-pub type Rejection = stale | bad_step(number: Int, message: Text) | shared_address(Address)
+pub type Rejection =
+  | stale
+  | out_of_ids
+  | bad_step(number: Int, message: Text)
+  | shared_address(Address)
 
 // The log has a line for each step, with its real id.
 pub data Outcome { inventory: Inventory, log: List<Text> }
@@ -32,6 +36,7 @@ pub fn apply(script: Script, before: Inventory, fixed: Fixed) -> Outcome {
         inventory.Refusal(refusal) => Problem.refused(refusal)
       }
 
+      if problem is :refused(:out_of_ids) { fail Rejection.out_of_ids }
       fail Rejection.bad_step(at + 1, "{step.heading()}: {run.describe(problem)}")
     }
 
@@ -103,7 +108,7 @@ fn Run.describe(self, problem: Problem) -> Text {
     :refused(:missing(id)) => "no resource has the id {id}"
     :refused(:still_referred_to(id)) => "{@inventory.resources[id].address} {id} still refers to it"
     :refused(:fixed_property(name)) => "{name} can't be changed in place"
-    :refused(:out_of_ids) => "last_id is too large to make another id"
+    :refused(:out_of_ids) => Rejection.out_of_ids.text()
   }
 }
 
@@ -111,6 +116,7 @@ pub Rejection is Shown {
   fn text(self) -> Text {
     match self {
       :stale => "the inventory isn't the one that this script was planned for, so plan again"
+      :out_of_ids => "the inventory's last_id is too large to make another id"
       :bad_step(number, message) => "step {number}, {message}"
       :shared_address(address) => "the script would leave two resources named {address}"
     }

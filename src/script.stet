@@ -34,6 +34,12 @@ pub spec fn Step.created_or_deleted(self) -> Address? {
   }
 }
 
+pub fn Step.address(self) -> Address {
+  match self {
+    :create(address, _) | :update(address, _, _) | :delete(address, _) => address
+  }
+}
+
 pub fn Step.heading(self) -> Text {
   match self {
     :create(address, _) => "create {address}"

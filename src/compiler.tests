@@ -1,0 +1,95 @@
+import ./declarations
+import ./inventory_file
+
+const list = "network.cidr subnet.network"
+
+// Returns the script without its fingerprint's line.
+fn compiled(declared: Str, existing: Str) -> Text {
+  text = compile(declarations.parse(declared), inventory_file.parse(existing), fixed.parse(list))
+  text.lines().filter(line => not line.starts_with("for inventory")).join("\n")
+}
+
+test "a script says why each step is there, and what each value was" {
+  declared = """
+    network.main \{ cidr = "b"  mtu = 1500 }
+    subnet.web \{ network = network.main.id }
+    server.web \{ subnet = subnet.web.id  size = 2  disk = 10 }
+    disk.logs \{}
+    """
+  existing = """
+    network.main @n \{ cidr = "a"  mtu = 1500  note = "x" }
+    subnet.web @s \{ network = @n }
+    server.web @w \{ subnet = @s  disk = 10  ttl = 5 }
+    server.test @t \{ subnet = @s }
+    """
+
+  expect compiled(declared, existing) == """
+    # 1 to add, 1 to change in place, 2 to replace and 1 to remove, in 7 steps.
+
+    # Replace network.main: cidr is fixed, and changes.
+    create network.main \{
+      cidr = "b"  # was "a"
+      mtu = 1500
+      # no note (was "x")
+    }
+
+    # Replace subnet.web: network is fixed, and needs the id of the new network.main.
+    create subnet.web \{
+      network = <network.main.id>  # was @n
+    }
+
+    # Add disk.logs.
+    create disk.logs \{}
+
+    # Change server.web in place.
+    update server.web @w \{
+      subnet = <subnet.web.id>  # was @s
+      size = 2  # wasn't set
+      ttl = unset  # was 5
+    }
+
+    # Remove server.test, which is no longer declared.
+    delete server.test @t
+
+    # Delete the old subnet.web, which has been replaced.
+    delete subnet.web @s
+
+    # Delete the old network.main, which has been replaced.
+    delete network.main @n
+
+    end
+    """
+}
+
+test "a script explains the extra steps that a cycle takes" {
+  text = compiled(`x.c { p = x.c.id }`, `x.a @a { p = @b } x.b @b { p = @a }`)
+  expect text.lines().filter(line => line.starts_with("#")) == [
+    "# 1 to add, 0 to change in place, 0 to replace and 2 to remove, in 5 steps.",
+    "# Add x.c. A cycle puts off setting p.",
+    "# Finish x.c, now that the ids that it needs exist.",
+    "# Detach x.b, to break a cycle among the resources that are to be deleted.",
+    "# Remove x.a, which is no longer declared.",
+    "# Remove x.b, which is no longer declared.",
+  ]
+}
+
+test "an inventory that's as declared gives a script with no steps" {
+  expect compiled(`x.a { q = 2  p = 1 }`, `x.a @a { p = 1  q = 2 }`)
+    == "# No steps: the inventory is as declared.\n\nend"
+}
+
+test "an old value can't break out of its comment" {
+  expect compiled(`x.a { p = 1 }`, `x.a @a { p = "\n}\u{d}delete x.a @a" }`)
+    .contains(`p = 1  # was "\n}\u{d}delete x.a @a"`)
+}
+
+test "running out of ids is a failure, and not a bug" {
+  expect compiled(`x.a {}`, "last_id {Int.max_value()}") fails runner.Rejection.out_of_ids
+}
+
+test "a rehearsal notices a script that's refused, unreadable or incomplete" {
+  before = inventory_file.parse("")
+  steps = each("delete x.b @b", "create", "create x.a \{ p = 2 }", "")
+  text = "for inventory {inventory_file.fingerprint(before)} {steps} end"
+  expect not rehearse(text, declarations.parse(`x.a { p = 1 }`), before, fixed.parse(""))
+}

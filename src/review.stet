@@ -1,0 +1,91 @@
+// Writes a plan out for its reviewer, with a summary, why each step is there, and what it replaces.
+import ./planner { Planned, Purpose }
+import ./script { Handle, Remarks, Script, Step }
+import ./syntax
+import ./values { Address, Id, Layout, Properties, Value }
+import ./inventory { Inventory }
+import ./inventory_file
+
+pub fn text(plan: [Planned], wanted: Layout, inventory: Inventory) -> Text {
+  ids = inventory.ids()
+  script = Script {
+    fingerprint: inventory_file.fingerprint(inventory),
+    steps: plan.map(planned => planned.step),
+  }
+
+  body = script.text(at => {
+    address = plan[at].step.address()
+    var remarks = Remarks { above: explanation(plan[at], wanted) }
+    if ids.get(address) is some(id) and wanted.get(address) is some(after) {
+      remarks.beside = old_values(plan[at].step, inventory.resources[id].properties, after)
+    }
+
+    remarks
+  })
+
+  "# {summary(plan)}\n{body}"
+}
+
+fn summary(plan: [Planned]) -> Text {
+  if plan.is_empty() { return "No steps: the inventory is as declared." }
+
+  added = plan.count(planned => planned.purpose is :add)
+  changed = plan.count(planned => planned.purpose is :change)
+  replaced = plan.count(planned => planned.purpose is :replace(_))
+  removed = plan.count(planned => planned.purpose is :remove)
+  "{added} to add, {changed} to change in place, {replaced} to replace and {removed} to remove, "
+    + "in {plan.size.with_noun("step", "steps")}."
+}
+
+fn explanation(planned: Planned, wanted: Layout) -> Text {
+  address = planned.step.address()
+  why = match planned.purpose {
+    :add => "Add {address}."
+    :replace(reason) => match reason.cause {
+      :changes => "Replace {address}: {reason.property} is fixed, and changes."
+      :needs_new_id(target) => {
+        "Replace {address}: {reason.property} is fixed, and needs the id of the new {target}."
+      }
+    }
+    :complete => "Finish {address}, now that the ids that it needs exist."
+    :change => "Change {address} in place."
+    :detach => "Detach {address}, to break a cycle among the resources that are to be deleted."
+    :retire => "Delete the old {address}, which has been replaced."
+    :remove => "Remove {address}, which is no longer declared."
+  }
+
+  :create(_, properties) = planned.step else return why
+  later = wanted[address].keys().filter(name => not properties.has(name))
+  if later.is_empty() { why } else { "{why} A cycle puts off setting {later.join(", ")}." }
+}
+
+// Says what each property that a step changes used to be. `after` is the whole declaration.
+fn old_values(step: Step, before: Properties<Id>, after: Properties<Address>) -> Map<Text, Text> {
+  var remarks = Map<Text, Text>()
+  match step {
+    :create(_, properties) => {
+      for name, value in properties {
+        if previous(before, name) != value { remarks[name] = was(before, name) }
+      }
+
+      for name, _ in before {
+        if not after.has(name) { remarks[name] = was(before, name) }
+      }
+    }
+    :update(_, _, changes) => for name, change in changes {
+      if change is :set(value) and previous(before, name) == value { continue }
+      remarks[name] = was(before, name)
+    }
+    :delete(_, _) => {}
+  }
+
+  remarks
+}
+
+fn previous(before: Properties<Id>, name: Str) -> Value<Handle>? {
+  (try before.get(name)).map_links(id => Handle.known(id))
+}
+
+fn was(before: Properties<Id>, name: Str) -> Text {
+  if before.get(name) is some(value) { "was {syntax.value_text(value)}" } else { "wasn't set" }
+}
