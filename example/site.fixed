@@ -1,0 +1,5 @@
+# The properties that can't be changed in place.
+network.cidr
+subnet.network
+server.subnet
+server.image
