@@ -7,12 +7,15 @@ import ./compiler
 import ./declarations
 import ./fixed
 import ./inventory_file
+import ./runner
+import ./script
 
 // Compiles declarations of servers and networks to create, update and delete steps.
 data Options { command: Command }
 
 type Command =
-  | plan(declarations: cli.File, Sources)  // print the script that makes the inventory as declared
+  | plan(declarations: cli.File, Sources)   // print the script that makes the inventory as declared
+  | apply(script: cli.FileOrDash, Sources)  // run a script on the inventory (- for standard input)
 
 data Sources {
   inventory: cli.File,  // what exists now (an empty file if nothing does)
@@ -41,11 +44,12 @@ fn parse_as<T: Owned>(name: Str, contents: [u8], parse: fn(Str) -> T fails scan.
   }
 }
 
-fn load<T: Owned>(file: cli.File, parse: fn(Str) -> T fails scan.ParseError) -> T {
-  contents = io.reader(file.path()).read_all() catch e {
-    fail Failure { trouble: :file_failed, message: e.unquoted() }
-  }
+fn file_failure(error: io.Error) -> Failure {
+  Failure { trouble: :file_failed, message: error.unquoted() }
+}
 
+fn load<T: Owned>(file: cli.File, parse: fn(Str) -> T fails scan.ParseError) -> T {
+  contents = io.reader(file.path()).read_all() catch e { fail file_failure(e) }
   parse_as(file.text(), contents, parse)
 }
 
@@ -65,10 +69,40 @@ fn plan(declared: cli.File, sources: Sources) {
   }
 }
 
+fn apply(source: cli.FileOrDash, sources: Sources) {
+  contents = io.reader_or_stdin(source.path()).read_all() catch e { fail file_failure(e) }
+  steps = parse_as(source.text(), contents, text => script.parse(text))
+  list = load(sources.fixed, text => fixed.parse(text))
+
+  // The fingerprint is checked inside the update, so two runs can't both act on one inventory.
+  var log = List<Text>()
+  io.update(sources.inventory.path(), found => {
+    saved = found else fail io.error(sources.inventory.path(), :missing)
+    before = parse_as(sources.inventory.text(), saved, text => inventory_file.parse(text))
+    outcome = runner.apply(steps, before, list) catch e {
+      fail Failure { trouble: :refused, message: "nothing was applied: {e}" }
+    }
+
+    log = outcome.log
+    if log.is_empty() { copy saved } else { inventory_file.text(outcome.inventory).into_bytes() }
+  }) catch io.Error(e) {
+    fail file_failure(e)
+  }
+
+  lines = log.map(line => "{line}\n").join("")
+  io.write_stdout("{lines}Applied {log.size.with_noun("step", "steps")}.\n") catch e {
+    fail Failure {
+      trouble: :output_lost,
+      message: "the script was applied, but its log was lost: {e}",
+    }
+  }
+}
+
 fn main() -> u8 {
   options = cli.read<Options>("stepwise") catch e { return cli.report(e) }
   match options.command {
     :plan(declared, sources) => plan(declared, sources)
+    :apply(source, sources) => apply(source, sources)
   } catch failure {
     return io.report(failure.trouble.exit_code, "stepwise: {system.unquoted_line(failure.message)}")
   }

@@ -1,11 +1,15 @@
 // These tests run the real main on a simulated machine.
-import server/scenarios { CommandResult, read_file, run_command, start_command, write_file }
+import server/scenarios {
+  CommandResult, check_all_or_nothing, check_concurrent, read_file, run_command, start_command,
+  write_file,
+}
 
 const site: [u8] = embed "../example/site.decl"
 const existing: [u8] = embed "../example/site.inventory"
 const fixed_list: [u8] = embed "../example/site.fixed"
 
 const plan_site = "plan site -i inventory -f fixed"
+const apply_steps = "apply steps -i inventory -f fixed"
 
 fn with_example(scene: fn()) {
   scenarios.run(main, autostart: false, () => {
@@ -67,5 +71,66 @@ test "a script that can't be printed is reported" with scenarios {
     process = start_command(plan_site)
     process.close_output()
     expect process.wait_for_exit(1m) == 3
+  })
+}
+
+fn with_planned_steps(scene: fn()) {
+  with_example(() => {
+    write_file("steps", run_command(plan_site).stdout)
+    scene()
+  })
+}
+
+test "a script applies once, and planning again gives no steps" with scenarios {
+  with_planned_steps(() => {
+    log = "created server.db @server-6\nupdated server.web @server-4\ndeleted server.db @server-3\n"
+    expect run_command(apply_steps) == CommandResult { stdout: "{log}Applied 3 steps.\n" }
+    expect run_command(plan_site).stdout.starts_with("# No steps")
+    expect run_command(apply_steps) == failed(
+      1,
+      "nothing was applied: the inventory isn't the one that this script was planned for, so plan again",
+    )
+  })
+}
+
+test "a script with no steps leaves the inventory's file as it was" with scenarios {
+  with_example(() => {
+    write_file("site", "")
+    write_file("inventory", "# nothing yet")
+    expect run_command("apply - -i inventory -f fixed", input: run_command(plan_site).stdout)
+      == CommandResult { stdout: "Applied 0 steps.\n" }
+    expect read_file("inventory") == "# nothing yet"
+  })
+}
+
+test "a script that fails partway through changes nothing" with scenarios {
+  with_example(() => {
+    steps = run_command(plan_site).stdout
+    write_file("steps", steps.replace("\nend\n", "delete network.main @network-1 end"))
+    expect run_command(apply_steps) == failed(
+      1,
+      "nothing was applied: step 4, delete network.main @network-1: subnet.apps @subnet-2 still refers to it",
+    )
+    expect read_file("inventory") == existing.utf8()
+  })
+}
+
+test "apply doesn't make an inventory that's missing" with scenarios {
+  with_planned_steps(() => {
+    expect run_command("apply steps -i typo -f fixed") == failed(2, "typo: no such file or folder")
+    expect read_file("typo") is none
+  })
+}
+
+test "whatever fails, the inventory is the old one or the new one" with scenarios {
+  with_planned_steps(() => check_all_or_nothing(apply_steps, reads: [plan_site]))
+}
+
+test "two commands at once act as if one ran after the other" with scenarios {
+  with_planned_steps(() => {
+    write_file("nothing", "")
+    write_file("teardown", run_command("plan nothing -i inventory -f fixed").stdout)
+    other = each(apply_steps, plan_site, "apply teardown -i inventory -f fixed")
+    check_concurrent(other, apply_steps, reads: [plan_site])
   })
 }
