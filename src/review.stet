@@ -33,7 +33,8 @@ fn summary(plan: [Planned]) -> Text {
   changed = plan.count(planned => planned.purpose is :change)
   replaced = plan.count(planned => planned.purpose is :replace(_))
   removed = plan.count(planned => planned.purpose is :remove)
-  "{added} to add, {changed} to change in place, {replaced} to replace and {removed} to remove, "
+  "{added.with_commas()} to add, {changed.with_commas()} to change in place, "
+    + "{replaced.with_commas()} to replace and {removed.with_commas()} to remove, "
     + "in {plan.size.with_noun("step", "steps")}."
 }
 
