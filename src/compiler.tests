@@ -83,6 +83,16 @@ test "an old value can't break out of its comment" {
     .contains(`p = 1  # was "\n}\u{d}delete x.a @a"`)
 }
 
+test "an id that's pasted as text gets a warning if its resource is deleted" {
+  existing = `network.main @net-1 { cidr = "a" }`
+  pasted = each(`"net-1"`, `"@net-1"`, `[1, "é http://net-1:80"]`)
+  expect compiled("x.a \{ p = {pasted} }", existing).lines()[1]
+    == "# Warning: x.a.p has net-1 as plain text, and that network.main is deleted below."
+  expect not compiled("x.a \{ p = {pasted} } network.main \{ cidr = \"a\" }", existing)
+    .contains("Warning")
+  expect not compiled(`x.a { p = "net-12" }`, existing).contains("Warning")
+}
+
 test "running out of ids is a failure, and not a bug" {
   expect compiled(`x.a {}`, "last_id {Int.max_value()}") fails runner.Rejection.out_of_ids
 }

@@ -23,7 +23,28 @@ pub fn text(plan: [Planned], wanted: Layout, inventory: Inventory) -> Text {
     remarks
   })
 
-  "# {summary(plan)}\n{body}"
+  notes = warnings(plan, wanted).map(warning => "# Warning: {warning}\n").join("")
+  "# {summary(plan)}\n{notes}{body}"
+}
+
+// An id that was pasted into a text isn't a reference, though its author may have meant it as one.
+// It can't be refused, since a host's name may happen to be spelled the same.
+fn warnings(plan: [Planned], wanted: Layout) -> List<Text> {
+  var deleted = Map<Text, Address>(), found = List<Text>()
+  for planned in plan {
+    if planned.step is :delete(address, id) { deleted[id.word] = address }
+  }
+
+  for holder, properties in wanted {
+    for name, value in properties {
+      for word in value.literals().flat_map(text => syntax.names_in(text)) {
+        address = deleted.get(word) else continue
+        found.push("{holder}.{name} has {word} as plain text, and that {address} is deleted below.")
+      }
+    }
+  }
+
+  found
 }
 
 fn summary(plan: [Planned]) -> Text {

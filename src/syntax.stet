@@ -25,6 +25,16 @@ pub fn read_name(edit input: Scanner, expected: Str) -> Text {
   name
 }
 
+// Returns each run of the characters that a name or an id is made of.
+pub fn names_in(text: Str) -> List<Text> {
+  var input = scan.new(text), names = List<Text>()
+  loop {
+    _ = input.eat_until_one_of(name_bytes)
+    if input.is_at_end() { return names }
+    names.push(input.eat_while(name_bytes))
+  }
+}
+
 // Reads a dot and the name after it.
 pub fn read_member(edit input: Scanner, expected: Str) -> Text {
   if not input.eat(".") { fail input.error("expected {expected}") }

@@ -72,6 +72,19 @@ pub fn Value.links<L: Copy + Equal>(self) -> List<L> {
   }
 }
 
+fn Item.literals<L>(self) -> List<Text> {
+  :string(pieces) = self else return []
+  pieces.filter_map(piece => if piece is :literal(text) { text } else { none })
+}
+
+// Returns all the plain text in the value, in order.
+pub fn Value.literals<L>(self) -> List<Text> {
+  match self {
+    :one(item) => item.literals()
+    :list(items) => items.flat_map(item => item.literals())
+  }
+}
+
 fn Item.map_links<L, M, E>(self, convert: fn(L) -> M fails E) -> Item<M> {
   match self {
     :number(number) => :number(number)
