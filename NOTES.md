@@ -15,3 +15,18 @@
 5. No step uses an id before the step that creates it.
 6. What's applied is what was reviewed: all of the script or none of it, and only on the inventory
    that it was planned for. Planning changes nothing.
+
+## Other rules
+- Renaming a resource removes it and adds another.
+- Adding or removing a fixed property replaces the resource, as changing it does.
+- `80` and `"80"` are different values, and a list's order matters. The order of properties doesn't.
+- A text that's nothing but `${…}` is the value that it names, even if that's a number or a list.
+- A list that's named inside another list is spliced in. A list can't go inside a longer text.
+- A resource's reference to itself doesn't keep it from being deleted.
+- If several fixed properties force a replacement, the script names one, and shows every old value.
+- The fixed list may name kinds and properties that nothing uses, so a misspelled entry isn't noticed.
+- A new id is the kind and a number above the inventory's `last_id`, so none is given out twice.
+- A missing inventory is an error and not an empty one, so a mistyped path can't recreate everything.
+- A script has to finish with `end`, so one that was cut short is refused.
+- Comments, spacing and order in the inventory's file don't make a script stale. A script with no
+  steps leaves that file untouched.
