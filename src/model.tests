@@ -14,33 +14,117 @@ const property_count = 3
 
 type Node = Int where 0 <= it < node_count
 type Property = Int where 0 <= it < property_count
+type Kind = server | network
+
+// Each name is used by both kinds, so only a whole address tells two nodes apart.
+fn kind_of(node: Int) -> Kind { Kind.all[node % 2] }
+
+fn address_of(node: Int) -> Text { "{kind_of(node).name}.n{node / 2}" }
+
+// Most of the texts look like something else: a number, a flag, an id, a reference or a comment.
+table Constant | spelling: Str {
+  yes          | "true"
+  no           | "false"
+  port         | "80"
+  lowest       | "-9223372036854775808"
+  empty        | `""`
+  like_flag    | `"true"`
+  like_number  | `"80"`
+  like_id      | `"server-1001"`
+  like_syntax  | `"\${server.n0.id} # é \"\\\n\u{1b}} $"`
+}
+
+type Reference = id(Node) | same(Node, Property)
+type Term = constant(Constant) | reference(Reference)
 
 type Expression =
   | absent
-  | flag(Bool)
-  | id(Node)
-  | url(Node)
-  | pair(Node, Node)
-  | same(Node, Property)
+  | bare(Term)
+  | quoted(Reference)  // "${reference}"
+  | url(Reference)     // "at ${reference}"
+  | pair(Node, Node)   // A list of two ids, which makes cycles common.
+  | list([Term?; 2])
 
 data World {
   is_dropped: [Bool; node_count],
-  is_fixed: [Bool; property_count],
+  is_fixed: [[Bool; property_count]; 2],  // by kind
   expressions: [[Expression; property_count]; node_count],
 }
 
-type Edit = set(Node, Property, Expression) | toggle_node(Node) | toggle_fixed(Property)
+type Edit = set(Node, Property, Expression) | toggle_node(Node) | toggle_fixed(Kind, Property)
 
-// Returns a property's value, with #N# for node N's id. One that leads nowhere isn't declared.
-fn World.value(self, node: Int, property: Int, depth: Int = 0) -> Text? {
+fn Reference.source(self) -> Text {
+  match self {
+    :id(node) => "{address_of(node)}.id"
+    :same(node, property) => "{address_of(node)}.p{property}"
+  }
+}
+
+fn Term.source(self) -> Text {
+  match self {
+    :constant(constant) => constant.spelling
+    :reference(reference) => reference.source()
+  }
+}
+
+fn Expression.source(self) -> Text {
+  match self {
+    :absent => panic("an absent property isn't written")
+    :bare(term) => term.source()
+    :quoted(reference) => "\"$\{{reference.source()}}\""
+    :url(reference) => "\"at $\{{reference.source()}}\""
+    :pair(a, b) => "[{address_of(a)}.id, {address_of(b)}.id]"
+    :list(terms) => "[{terms.filter_map(term => term?.source()).join(", ")}]"
+  }
+}
+
+// Each item is spelled as it is in an inventory, but with #N# for node N's id.
+type Spelled = one(Text) | many(List<Text>)
+
+fn Spelled.spelling(self) -> Text {
+  match self {
+    :one(item) => item
+    :many(items) => "[{items.join(", ")}]"
+  }
+}
+
+fn World.term_value(self, term: Term, depth: Int) -> Spelled? {
+  match term {
+    :constant(constant) => :one(constant.spelling)
+    :reference(:id(node)) => if @is_dropped[node] { none } else { :one("#{node}#") }
+    :reference(:same(node, property)) => @value(node, property, depth + 1)
+  }
+}
+
+// A property isn't declared if it leads nowhere, or would put a list inside a text.
+fn World.value(self, node: Int, property: Int, depth: Int = 0) -> Spelled? {
   if @is_dropped[node] or depth > node_count * property_count { return none }
   match @expressions[node][property] {
     :absent => none
-    :flag(flag) => "{flag}"
-    :id(a) => if @is_dropped[a] { none } else { "#{a}#" }
-    :url(a) => if @is_dropped[a] { none } else { "\"at $\{#{a}#}\"" }
-    :pair(a, b) => if @is_dropped[a] or @is_dropped[b] { none } else { "[#{a}#, #{b}#]" }
-    :same(a, other) => @value(a, other, depth + 1)
+    :bare(term) => @term_value(term, depth)
+    :quoted(reference) => @term_value(:reference(reference), depth)
+    :pair(a, b) => if @is_dropped[a] or @is_dropped[b] { none } else { :many(["#{a}#", "#{b}#"]) }
+    :url(reference) => {
+      :one(item) = try @term_value(:reference(reference), depth) else return none
+      inside: Text = match item[0] {
+        '"' => item[1..item.size - 1]
+        '#' => "$\{{item}}"
+        else => item
+      }
+
+      :one("\"at {inside}\"")
+    }
+    :list(terms) => {
+      var items = List<Text>()
+      for term in terms.filter_map(term => term) {
+        match try @term_value(term, depth) {
+          :one(item) => items.push(item)
+          :many(spliced) => items.extend(spliced)
+        }
+      }
+
+      :many(items)
+    }
   }
 }
 
@@ -58,7 +142,9 @@ fn World.nodes(self) -> List<Int> {
 fn World.properties(self, node: Int, ids: [Text]) -> Map<Text, Text> {
   var properties = Map<Text, Text>()
   for property in 0..property_count {
-    if @value(node, property) is some(value) { properties["p{property}"] = filled(value, ids) }
+    if @value(node, property) is some(value) {
+      properties["p{property}"] = filled(value.spelling(), ids)
+    }
   }
 
   properties
@@ -67,30 +153,48 @@ fn World.properties(self, node: Int, ids: [Text]) -> Map<Text, Text> {
 fn World.source(self) -> Text {
   var text = ""
   for node in @nodes() {
-    var properties = @properties(node, List.filled_by(node_count, other => "x.n{other}.id"))
+    text.add("{address_of(node)} \{\n")
     for property, expression in @expressions[node] {
-      if expression is :same(a, other) and properties.has("p{property}") {
-        properties["p{property}"] = "x.n{a}.p{other}"
-      }
+      if @value(node, property) is not none { text.add("p{property} = {expression.source()}\n") }
     }
 
-    text.add("x.n{node} \{ {properties.map((name, value) => "{name} = {value}").join(" ")} }\n")
+    text.add("}\n")
   }
 
   text
 }
 
-fn World.fixed_names(self) -> List<Text> {
-  List.filled_by(property_count, at => at).filter(at => @is_fixed[at]).map(at => "p{at}")
+// Returns entries such as server.p0.
+fn World.fixed_list(self) -> List<Text> {
+  var entries = List<Text>()
+  for kind in Kind.all {
+    for property, is_fixed in @is_fixed[Int(kind)] {
+      if is_fixed { entries.push("{kind.name}.p{property}") }
+    }
+  }
+
+  entries
 }
 
-data Thing { name: Text, properties: Map<Text, Text> }
+data Thing { address: Text, properties: Map<Text, Text> }
 
-// Every id has four digits, so none is part of another.
+fn Thing.is_fixed(self, name: Str, world: World) -> Bool {
+  world.fixed_list().has("{@address.cut('.').0}.{name}")
+}
+
+fn Thing.fixed_properties(self, world: World) -> Map<Text, Text> {
+  @properties.filter((name, _) => @is_fixed(name, world))
+}
+
+fn World.thing(self, node: Int, ids: [Text]) -> Thing {
+  Thing { address: address_of(node), properties: @properties(node, ids) }
+}
+
+// Every id has an @ and four digits, so none is part of another, or of a constant.
 data Cloud { things: Map<Text, Thing> = Map(), last_id: Int = 1000 }
 
 fn Cloud.id_of(self, node: Int) -> Text {
-  @things.keys().first_where(id => @things[id].name == "x.n{node}") else "unknown{node}"
+  @things.keys().first_where(id => @things[id].address == address_of(node)) else "unknown{node}"
 }
 
 // The id that each node will have, or "unknownN" if it has to be created first.
@@ -99,8 +203,7 @@ fn surviving_ids(world: World, cloud: Cloud) -> List<Text> {
   for _ in 0..node_count {
     for node in world.nodes() {
       thing = cloud.things.get(ids[node]) else continue
-      wanted = world.properties(node, ids)
-      if world.fixed_names().any(name => wanted.get(name) != thing.properties.get(name)) {
+      if thing.fixed_properties(world) != world.thing(node, ids).fixed_properties(world) {
         ids[node] = "unknown{node}"
       }
     }
@@ -111,29 +214,30 @@ fn surviving_ids(world: World, cloud: Cloud) -> List<Text> {
 
 // Whether, however many are taken away, these are left holding each other's ids in fixed
 // properties.
-fn are_stuck(take holders: Map<Text, Map<Text, Text>>, fixed_names: [Text]) -> Bool {
+fn are_stuck(take holders: Map<Text, Thing>, world: World) -> Bool {
   for _ in 0..node_count {
     ids = holders.keys()
-    holders.retain((_, properties) => properties.any((name, value) => {
-      fixed_names.has(name) and ids.any(id => value.contains(id))
-    }))
+    holders.retain((_, thing) => {
+      thing.fixed_properties(world).any((_, value) => ids.any(id => value.contains(id)))
+    })
   }
 
   not holders.is_empty()
 }
 
 fn is_impossible(world: World, cloud: Cloud, ids: [Text]) -> Bool {
-  var unborn = Map<Text, Map<Text, Text>>(), doomed = Map<Text, Map<Text, Text>>()
+  var unborn = Map<Text, Thing>(), doomed = Map<Text, Thing>()
   for node in world.nodes() {
-    if not cloud.things.has(ids[node]) { unborn[ids[node]] = world.properties(node, ids) }
+    if not cloud.things.has(ids[node]) { unborn[ids[node]] = world.thing(node, ids) }
   }
 
   for id, thing in cloud.things {
     if world.nodes().any(node => ids[node] == id) { continue }
-    doomed[id] = Map.of_pairs(thing.properties.map((name, value) => (name, value.replace(id, ""))))
+    pairs = thing.properties.map((name, value) => (name, value.replace(id, "")))
+    doomed[id] = Thing { ..thing, properties: Map.of_pairs(pairs) }
   }
 
-  are_stuck(unborn, world.fixed_names()) or are_stuck(doomed, world.fixed_names())
+  are_stuck(unborn, world) or are_stuck(doomed, world)
 }
 
 fn bound(text: Str, placeholders: Map<Text, Text>) -> Text {
@@ -143,7 +247,7 @@ fn bound(text: Str, placeholders: Map<Text, Text>) -> Text {
   out
 }
 
-fn Cloud.run(edit self, steps: [Step], fixed_names: [Text]) {
+fn Cloud.run(edit self, steps: [Step], world: World) {
   var placeholders = Map<Text, Text>()
   for step in steps {
     match step {
@@ -151,14 +255,15 @@ fn Cloud.run(edit self, steps: [Step], fixed_names: [Text]) {
         pairs =
           properties.map((name, value) => (name, bound(syntax.value_text(value), placeholders)))
         @last_id += 1
-        @things["@x-{@last_id}"] = Thing { name: "{address}", properties: Map.of_pairs(pairs) }
-        placeholders["<{address}.id>"] = "@x-{@last_id}"
+        id = "@{address.kind}-{@last_id}"
+        @things[id] = Thing { address: "{address}", properties: Map.of_pairs(pairs) }
+        placeholders["<{address}.id>"] = id
       }
       :update(_, target, changes) => {
         edit thing = @things[bound("{target}", placeholders)]
         expect not changes.is_empty()
         for name, change in changes {
-          expect not fixed_names.has(name)
+          expect not thing.is_fixed(name, world)
           was = thing.properties.swap_remove(name)
           if change is :set(value) {
             thing.properties[name] = bound(syntax.value_text(value), placeholders)
@@ -179,7 +284,7 @@ fn Cloud.run(edit self, steps: [Step], fixed_names: [Text]) {
 
 fn Cloud.text(self) -> Text {
   blocks = @things.map((id, thing) => {
-    "{thing.name} {id} \{ {thing.properties.map((name, value) => "{name} = {value}").join(" ")} }"
+    "{thing.address} {id} \{ {thing.properties.map((name, value) => "{name} = {value}").join(" ")} }"
   })
 
   "last_id {@last_id}\n{blocks.join("\n")}"
@@ -187,7 +292,7 @@ fn Cloud.text(self) -> Text {
 
 fn check_change(world: World, edit cloud: Cloud) {
   wanted = declarations.parse(world.source())
-  list = fixed.parse(world.fixed_names().map(name => "x.{name}").join("\n"))
+  list = fixed.parse(world.fixed_list().join("\n"))
   before = inventory_file.parse(cloud.text())
   survivors = surviving_ids(world, cloud)
   if is_impossible(world, cloud, survivors) {
@@ -196,7 +301,7 @@ fn check_change(world: World, edit cloud: Cloud) {
   }
 
   planned = script.parse(compiler.compile(wanted, before, list))
-  cloud.run(planned.steps, world.fixed_names())
+  cloud.run(planned.steps, world)
 
   // Exactly the resources that could survive did, and everything is as declared.
   ids = List.filled_by(node_count, node => cloud.id_of(node))
@@ -222,13 +327,16 @@ test "every script in a history keeps the rules" (first: World, rounds: [[Edit; 
   var world = first, cloud = Cloud {}
 
   // Nothing is fixed at first, so that any tangle can be built and then frozen.
-  check_change(World { ..first, is_fixed: [false; property_count] }, edit cloud)
+  check_change(World { ..first, is_fixed: [[false; property_count]; 2] }, edit cloud)
   for edits in rounds {
     for change in edits {
       match change {
         :set(node, property, expression) => world.expressions[node][property] = expression
         :toggle_node(node) => world.is_dropped[node] = not world.is_dropped[node]
-        :toggle_fixed(property) => world.is_fixed[property] = not world.is_fixed[property]
+        :toggle_fixed(kind, property) => {
+          edit is_fixed = world.is_fixed[Int(kind)][property]
+          is_fixed = not is_fixed
+        }
       }
     }
 
