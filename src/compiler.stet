@@ -1,6 +1,6 @@
 // Compiles declarations to the text of a script, which is rehearsed before anyone sees it.
 import ./fixed { Fixed }
-import ./inventory { Inventory }
+import ./inventory { Inventory, has_unique_addresses }
 import ./planner
 import ./review
 import ./runner
@@ -8,6 +8,8 @@ import ./script
 import ./values { Layout }
 
 pub fn compile(wanted: Layout, inventory: Inventory, fixed: Fixed) -> Text {
+  proved require has_unique_addresses(inventory.resources)
+
   // No script leaves here without a rehearsal.
   claim if succeeds {
     last rehearse(text: result, wanted: wanted, before: inventory) returned true

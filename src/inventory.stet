@@ -5,13 +5,15 @@ import ./values { Address, Id, Layout, Properties }
 
 pub data Resource { address: Address, properties: Properties<Id> }
 
+pub type Resources = Map<Id, Resource>
+
 pub type Refusal = missing(Id) | still_referred_to(referrer: Id) | fixed_property(Text) | out_of_ids
 
 // For each resource, the ones that refer to it.
 type Referrers = Map<Id, Set<Id>>
 
 pub type Inventory {
-  pub readonly resources: Map<Id, Resource>,
+  pub readonly resources: Resources,
   pub readonly last_number: Int,  // The number in the latest id, so that none is given out again.
   referrers: Referrers,
 }
@@ -27,7 +29,7 @@ pub spec fn holds_id(properties: Properties<Id>, target: Id) -> Bool {
   any _, value in properties { value.mentions(target) }
 }
 
-pub spec fn refers(resources: Map<Id, Resource>, source: Id, target: Id) -> Bool {
+pub spec fn refers(resources: Resources, source: Id, target: Id) -> Bool {
   resources.has(source) and holds_id(resources[source].properties, target)
 }
 
@@ -64,7 +66,7 @@ fn unlist_referrer(edit referrers: Referrers, referrer: Id, targets: [Id]) {
   }
 }
 
-fn check_exist(resources: Map<Id, Resource>, ids: [Id]) {
+fn check_exist(resources: Resources, ids: [Id]) {
   claim succeeds == every id in ids { resources.has(id) }
 
   for id in ids {
@@ -72,7 +74,7 @@ fn check_exist(resources: Map<Id, Resource>, ids: [Id]) {
   }
 }
 
-pub fn Inventory.new(take resources: Map<Id, Resource>, last_number: Int) -> Inventory {
+pub fn Inventory.new(take resources: Resources, last_number: Int) -> Inventory {
   claim if succeeds { identical(result.resources, old resources) }
 
   var referrers = Referrers()
@@ -168,21 +170,81 @@ pub fn Inventory.delete(edit self, id: Id) {
   @resources.swap_remove(id)
 }
 
+// An old resource and its replacement share an address, so this can be false while a script runs.
+pub spec fn has_unique_addresses(resources: Resources) -> Bool {
+  every a: Id, b: Id {
+    if resources.has(a) and is_at(resources, b, resources[a].address) { a == b }
+  }
+}
+
+pub spec fn is_at(resources: Resources, id: Id, address: Address) -> Bool {
+  resources.has(id) and resources[id].address == address
+}
+
+// `named` is the same properties, with each id's address in its place.
+spec fn are_named(
+  properties: Properties<Id>,
+  named: Properties<Address>,
+  resources: Resources,
+) -> Bool {
+  opaque
+  values.are_alike(properties, named, (id, address) => is_at(resources, id, address))
+}
+
+// The layout has these resources and no others.
+pub spec fn describes(layout: Layout, resources: Resources) -> Bool {
+  (every _, resource in resources {
+    layout.has(resource.address)
+      and are_named(resource.properties, layout[resource.address], resources)
+  })
+    and every address, _ in layout {
+      any _, resource in resources { resource.address == address }
+    }
+}
+
 // Returns every id, in the alphabetical order of the resources' addresses.
 pub fn Inventory.ids_by_address(self) -> List<Id> {
+  claim every id: Id { result.has(id) == @resources.has(id) }
+
   @resources.keys().sorted_by(id => @resources[id].address)
 }
 
-// Describes the inventory by address. No two resources may share one, as they do while a script
-// runs.
 pub fn Inventory.layout(self) -> Layout {
-  Map.of(@ids_by_address(), id => {
-    resource = @resources[id]
-    (resource.address, values.map_links(resource.properties, target => @resources[target].address))
-  })
+  proved require has_unique_addresses(@resources)
+  claim describes(result, @resources)
+
+  var layout = Layout()
+  ids = @ids_by_address()
+  for at, id in ids {
+    invariant every done in ids[..at] { layout.has(@resources[done].address) }
+    invariant every address, named in layout {
+      any _, resource in @resources {
+        resource.address == address and are_named(resource.properties, named, @resources)
+      }
+    }
+
+    layout[@resources[id].address] = @named(@resources[id].properties)
+  }
+
+  layout
 }
 
-// Returns the id at each address. As with `layout`, no two resources may share one.
+fn Inventory.named(self, properties: Properties<Id>) -> Properties<Address> {
+  proved require every target: Id {
+    if holds_id(properties, target) { @resources.has(target) }
+  }
+
+  claim are_named(properties, result, @resources)
+
+  values.map_links(properties, target => @resources[target].address)
+}
+
+// Returns the id at each address.
 pub fn Inventory.ids(self) -> Map<Address, Id> {
+  proved require has_unique_addresses(@resources)
+  claim every address: Address, id: Id {
+    (result.get(address) == id) == is_at(@resources, id, address)
+  }
+
   Map.of_pairs(@resources.map((id, resource) => (resource.address, id)))
 }

@@ -7,17 +7,21 @@
 //     }
 import codec
 import sha256
-import ./inventory { Inventory, Resource }
+import ./inventory { Inventory, Resource, has_unique_addresses }
 import ./syntax
 import ./values { Address, Id }
 
-// No two resources in the result have the same address.
 pub fn parse(text: Str) -> Inventory {
+  claim if succeeds { has_unique_addresses(result.resources) }
+
   var input = syntax.start(text), resources = Map<Id, Resource>(), addresses = Set<Address>()
   var first_mentions = Map<Id, Size>(), last_number = 0
   if syntax.eat_keyword(edit input, "last_id") { last_number = syntax.read_number(edit input) }
 
   while input.skip_to_token() is not none {
+    invariant has_unique_addresses(resources)
+    invariant every _, resource in resources { addresses.has(resource.address) }
+
     start = input.offset()
     address = syntax.read_address(edit input)
     id = syntax.read_id(edit input)

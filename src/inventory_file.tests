@@ -1,3 +1,5 @@
+import ./declarations
+
 const sample = """
   last_id 9
 
@@ -19,6 +21,14 @@ fn mistake(source: Str) -> Text {
 test "an inventory is written as it was read" {
   expect text(parse(sample)) == sample
   expect text(parse("")) == "last_id 0\n"
+}
+
+test "an inventory's layout is that of the declarations which would build it" {
+  declared = `network.main {}`
+    + `server.web { network = network.main.id  ports = [80, 443]  url = "http://${server.web.id}/" }`
+  expect parse(sample).layout() == declarations.parse(declared)
+  expect parse(sample).ids().map((address, id) => "{address} {id}")
+    == ["network.main @net-a1", "server.web @server-4"]
 }
 
 test "new ids start after those in a file that was written by hand" {

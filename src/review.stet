@@ -3,10 +3,12 @@ import ./planner { Planned, Purpose }
 import ./script { Handle, Remarks, Script, Step }
 import ./syntax
 import ./values { Address, Id, Layout, Properties, Value }
-import ./inventory { Inventory }
+import ./inventory { Inventory, has_unique_addresses }
 import ./inventory_file
 
 pub fn text(plan: [Planned], wanted: Layout, inventory: Inventory) -> Text {
+  proved require has_unique_addresses(inventory.resources)
+
   ids = inventory.ids()
   script = Script {
     fingerprint: inventory_file.fingerprint(inventory),

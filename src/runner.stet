@@ -1,6 +1,6 @@
 // Applies a script to an inventory, filling in each placeholder as its resource is created.
 import ./fixed { Fixed }
-import ./inventory { Inventory, Resource }
+import ./inventory { Inventory, Resource, Resources, has_unique_addresses, is_at }
 import ./inventory_file
 import ./script { Changes, Handle, Script, Step }
 import ./values { Address, Id }
@@ -25,6 +25,7 @@ type Run { inventory: Inventory, created: Map<Address, Id> = Map() }
 // The given inventory is left alone, so a script that's rejected partway through has no effect.
 pub fn apply(script: Script, before: Inventory, fixed: Fixed) -> Outcome {
   claim if succeeds { script.fingerprint == inventory_file.fingerprint(before) }
+  claim if succeeds { has_unique_addresses(result.inventory.resources) }
 
   if script.fingerprint != inventory_file.fingerprint(before) { fail Rejection.stale }
 
@@ -43,13 +44,29 @@ pub fn apply(script: Script, before: Inventory, fixed: Fixed) -> Outcome {
     log.push(line)
   }
 
-  // An old resource and its replacement share an address, but only until the script ends.
+  check_addresses(run.inventory.resources)
+  Outcome { inventory: take run.inventory, log }
+}
+
+// An old resource and its replacement share an address, but only until the script ends.
+fn check_addresses(resources: Resources) {
+  claim succeeds == has_unique_addresses(resources)
+
   var addresses = Set<Address>()
-  for _, resource in run.inventory.resources {
+  for _, resource in resources {
+    invariant every seen, earlier in resources { _rest.has(seen) or addresses.has(earlier.address) }
+    invariant every address in addresses {
+      any seen, earlier in resources { not _rest.has(seen) and earlier.address == address }
+    }
+
+    invariant every a: Id, b: Id {
+      if resources.has(a) and is_at(resources, b, resources[a].address) {
+        a == b or _rest.has(a) or _rest.has(b)
+      }
+    }
+
     if not addresses.add(resource.address) { fail Rejection.shared_address(resource.address) }
   }
-
-  Outcome { inventory: take run.inventory, log }
 }
 
 fn Run.perform(edit self, step: Step, fixed: Fixed) -> Text {

@@ -85,26 +85,89 @@ pub fn Value.literals<L>(self) -> List<Text> {
   }
 }
 
-fn Item.map_links<L, M, E>(self, convert: fn(L) -> M fails E) -> Item<M> {
+spec fn Piece.is_like<L, M>(self, other: Piece<M>, agree: fn(L, M) -> Bool) -> Bool {
   match self {
-    :number(number) => :number(number)
-    :flag(flag) => :flag(flag)
-    :string(pieces) => :string(pieces.map(piece => match piece {
-      :literal(text) => Piece<M>.literal(text)
-      :link(link) => Piece<M>.link(convert(link))
-    }))
+    :literal(text) => other is :literal(same) and same == text
+    :link(link) => other is :link(partner) and agree(link, partner)
   }
 }
 
-pub fn Value.map_links<L, M, E>(self, convert: fn(L) -> M fails E) -> Value<M> {
+spec fn Item.is_like<L, M>(self, other: Item<M>, agree: fn(L, M) -> Bool) -> Bool {
+  match self {
+    :number(number) => other is :number(same) and same == number
+    :flag(flag) => other is :flag(same) and same == flag
+    :string(pieces) => other is :string(others)
+      and others.size == pieces.size
+      and every at in 0..pieces.size { pieces[at].is_like(others[at], agree) }
+  }
+}
+
+// The two are the same but for their links, and the links in each place agree.
+pub spec fn Value.is_like<L, M>(self, other: Value<M>, agree: fn(L, M) -> Bool) -> Bool {
+  match self {
+    :one(item) => other is :one(partner) and item.is_like(partner, agree)
+    :list(items) => other is :list(others)
+      and others.size == items.size
+      and every at in 0..items.size { items[at].is_like(others[at], agree) }
+  }
+}
+
+pub spec fn are_alike<L, M>(a: Properties<L>, b: Properties<M>, agree: fn(L, M) -> Bool) -> Bool {
+  every name: Text {
+    if a.has(name) { b.has(name) and a[name].is_like(b[name], agree) } else { not b.has(name) }
+  }
+}
+
+fn Piece.map_link<L, M, E>(self, convert: fn(L) -> M fails E) -> Piece<M> {
+  match self {
+    :literal(text) => :literal(text)
+    :link(link) => :link(convert(link))
+  }
+}
+
+fn Item.map_links<L, M: Equal, E>(self, convert: fn(L) -> M fails E) -> Item<M> {
+  claim if succeeds {
+    @is_like(result, (link, new) => convert(link) returns got and got == new)
+  }
+
+  match self {
+    :number(number) => :number(number)
+    :flag(flag) => :flag(flag)
+    :string(pieces) => :string(pieces.map(piece => piece.map_link(convert)))
+  }
+}
+
+pub fn Value.map_links<L, M: Equal, E>(self, convert: fn(L) -> M fails E) -> Value<M> {
+  claim if succeeds {
+    @is_like(result, (link, new) => convert(link) returns got and got == new)
+  }
+
   match self {
     :one(item) => :one(item.map_links(convert))
     :list(items) => :list(items.map(item => item.map_links(convert)))
   }
 }
 
-pub fn map_links<L, M, E>(properties: Properties<L>, convert: fn(L) -> M fails E) -> Properties<M> {
+pub fn map_links<L, M: Equal, E>(
+  properties: Properties<L>,
+  convert: fn(L) -> M fails E,
+) -> Properties<M> {
+  claim if succeeds {
+    are_alike(properties, result, (link, new) => convert(link) returns got and got == new)
+  }
+
   var converted = Map<Text, Value<M>>()
-  for name, value in properties { converted[name] = value.map_links(convert) }
+  for name, value in properties {
+    invariant every done: Text {
+      converted.has(done) == (properties.has(done) and not _rest.has(done))
+    }
+
+    invariant every done, made in converted {
+      properties[done].is_like(made, (link, new) => convert(link) returns got and got == new)
+    }
+
+    converted[name] = value.map_links(convert)
+  }
+
   converted
 }
