@@ -24,6 +24,7 @@ pub type Inventory {
   claim every source: Id, target: Id {
     is_listed(@referrers, source, target) == refers(@resources, source, target)
   }
+  claim every method { @last_number >= old @last_number }
 
 pub spec fn holds_id(properties: Properties<Id>, target: Id) -> Bool {
   any _, value in properties { value.mentions(target) }
@@ -75,7 +76,9 @@ fn check_exist(resources: Resources, ids: [Id]) {
 }
 
 pub fn Inventory.new(take resources: Resources, last_number: Int) -> Inventory {
-  claim if succeeds { identical(result.resources, old resources) }
+  claim if succeeds {
+    identical(result.resources, old resources) and result.last_number == last_number
+  }
 
   var referrers = Referrers()
   for id, resource in resources {
@@ -94,7 +97,9 @@ pub fn Inventory.new(take resources: Resources, last_number: Int) -> Inventory {
 
 pub fn Inventory.create(edit self, take resource: Resource) -> Id {
   claim if succeeds {
-    not (old @resources).has(result) and @resources.get(result) == old resource
+    not (old @resources).has(result)
+      and @resources.has(result)
+      and identical(@resources[result], old resource)
   }
 
   claim if succeeds {
@@ -104,6 +109,12 @@ pub fn Inventory.create(edit self, take resource: Resource) -> Id {
   }
 
   claim if fails { identical(@resources, old @resources) }
+
+  // The id has a number above that of every id which was given out before.
+  claim if succeeds {
+    @last_number > old @last_number
+      and result.word == "{(old resource).address.kind}-{@last_number}"
+  }
 
   targets = ids_in(resource.properties)
   check_exist(@resources, targets)

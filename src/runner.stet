@@ -2,8 +2,9 @@
 import ./fixed { Fixed }
 import ./inventory { Inventory, Resource, Resources, has_unique_addresses, is_at }
 import ./inventory_file
+import ./meaning { State }
 import ./script { Changes, Handle, Script, Step }
-import ./values { Address, Id }
+import ./values { Address, Id, Properties, Value }
 
 type Problem =
   | not_created_yet(Address)
@@ -18,19 +19,32 @@ pub type Rejection =
   | shared_address(Address)
 
 // The log has a line for each step, with its real id.
-pub data Outcome { inventory: Inventory, log: List<Text> }
+pub data Outcome { inventory: Inventory, log: List<Text>, states: ProofOnly<List<State>> }
 
 type Run { inventory: Inventory, created: Map<Address, Id> = Map() }
+
+spec fn Run.state(self) -> State { State { resources: @inventory.resources, created: @created } }
 
 // The given inventory is left alone, so a script that's rejected partway through has no effect.
 pub fn apply(script: Script, before: Inventory, fixed: Fixed) -> Outcome {
   claim if succeeds { script.fingerprint == inventory_file.fingerprint(before) }
   claim if succeeds { has_unique_addresses(result.inventory.resources) }
 
+  // Every step is carried out, in order, and nothing else is done.
+  claim if succeeds {
+    meaning.is_run(result.states, before.resources, script.steps, fixed)
+      and identical(result.states[script.steps.size].resources, result.inventory.resources)
+      and result.log.size == script.steps.size
+  }
+
   if script.fingerprint != inventory_file.fingerprint(before) { fail Rejection.stale }
 
   var run = Run { inventory: before }, log = List<Text>()
+  spec var states: List<State> = [run.state()]
   for at, step in script.steps {
+    invariant meaning.is_run(states, before.resources, script.steps[..at], fixed)
+    invariant identical(states[at], run.state()) and log.size == at
+
     line = run.perform(step, fixed) catch failure {
       problem = match failure {
         Problem(problem) => problem
@@ -42,10 +56,11 @@ pub fn apply(script: Script, before: Inventory, fixed: Fixed) -> Outcome {
     }
 
     log.push(line)
+    spec states += [run.state()]
   }
 
   check_addresses(run.inventory.resources)
-  Outcome { inventory: take run.inventory, log }
+  Outcome { inventory: take run.inventory, log, states: proof_only(states) }
 }
 
 // An old resource and its replacement share an address, but only until the script ends.
@@ -70,11 +85,12 @@ fn check_addresses(resources: Resources) {
 }
 
 fn Run.perform(edit self, step: Step, fixed: Fixed) -> Text {
+  claim if succeeds { (old self).state().leads_to(@state(), step, fixed) }
+
   match step {
     :create(address, properties) => {
       if @created.has(address) { fail Problem.created_twice }
-      filled = values.map_links(properties, handle => @id_of(handle))
-      id = @inventory.create(Resource { address, properties: filled })
+      id = @inventory.create(Resource { address, properties: @filled_properties(properties) })
       @created[address] = id
       "created {address} {id}"
     }
@@ -99,17 +115,43 @@ fn Run.id_of(self, handle: Handle) -> Id {
   }
 }
 
+fn Run.filled(self, value: Value<Handle>) -> Value<Id> {
+  claim if succeeds { meaning.is_filled(value, result, @created) }
+
+  value.map_links(handle => @id_of(handle))
+}
+
+fn Run.filled_properties(self, properties: Properties<Handle>) -> Properties<Id> {
+  claim if succeeds { meaning.are_filled(properties, result, @created) }
+
+  values.map_links(properties, handle => @id_of(handle))
+}
+
 // A reviewer goes by the address, so a step mustn't name one resource and act on another.
 fn Run.check_address(self, id: Id, address: Address) {
   resource = @inventory.resources.get(id) else fail Problem.refused(:missing(id))
   if resource.address != address { fail Problem.other_resource(resource.address) }
 }
 
-fn Run.changed_properties(self, id: Id, changes: Changes) -> values.Properties<Id> {
+fn Run.changed_properties(self, id: Id, changes: Changes) -> Properties<Id> {
+  require @inventory.resources.has(id)
+  claim if succeeds {
+    meaning.are_made(changes, @inventory.resources[id].properties, result, @created)
+  }
+
   var properties = copy @inventory.resources[id].properties
   for name, change in changes {
+    invariant every done: Text {
+      match changes.get(done) {
+        some(:set(value)) if not _rest.has(done) =>
+          properties.has(done) and meaning.is_filled(value, properties[done], @created)
+        some(:unset) if not _rest.has(done) => not properties.has(done)
+        else => properties.get(done) == @inventory.resources[id].properties.get(done)
+      }
+    }
+
     match change {
-      :set(value) => properties[name] = value.map_links(handle => @id_of(handle))
+      :set(value) => properties[name] = @filled(value)
       :unset => { properties.swap_remove(name) }
     }
   }

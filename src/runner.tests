@@ -32,6 +32,22 @@ test "placeholders are filled in as their resources are created" {
     ).resources
 }
 
+test "each placeholder gets its own create's id, and a known id still means the old resource" {
+  outcome = applied(
+    `create server.web {} create disk.web {}`
+      + ` update server.web @server-2 { ttl = 6 }`
+      + ` update server.web <server.web.id> { peers = [<disk.web.id>, @network-1, <server.web.id>] }`
+      + ` delete server.web @server-2`
+  )
+
+  expect outcome.log[2..4] == ["updated server.web @server-2", "updated server.web @server-3"]
+  expect outcome.inventory.resources
+    == inventory_file.parse(
+      `network.main @network-1 { cidr = "a" } disk.web @disk-4 {}`
+        + ` server.web @server-3 { peers = [@disk-4, @network-1, @server-3] }`
+    ).resources
+}
+
 test "a script that was edited can't break the rules" {
   expect rejection("delete network.main @network-1")
     == "step 1, delete network.main @network-1: server.web @server-2 still refers to it"
