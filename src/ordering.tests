@@ -49,6 +49,22 @@ test "a ring is broken in one place" {
   expect ordered(4, [(0, 1, false), (1, 2, false), (2, 3, false), (3, 0, false)]) == [0, 3, 2, 1]
 }
 
+test "a ring of firm needs is named without the resources that only lead into it" {
+  edges: List<(Node, Node, Bool)> = [
+    (0, 4, true),
+    (0, 2, true),
+    (2, 1, true),
+    (1, 3, true),
+    (3, 2, true),
+  ]
+  _ = ordered(5, edges) catch ring {
+    expect ring.members == [address(2), address(1), address(3)]
+    return
+  }
+
+  panic("the ring wasn't found")
+}
+
 test "a need for a resource that isn't being ordered is already met" {
   expect ordered(2, [(0, 5, true), (5, 1, true)]) == [0, 1]
 }
