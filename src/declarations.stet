@@ -8,7 +8,7 @@ import graph
 import scan { Scanner }
 import ./ordering { Need }
 import ./syntax
-import ./values { Address, Item, Layout, Piece, Properties, Value }
+import ./values { Address, Item, Layout, Piece, Properties, Value, has_link }
 
 // One property of one resource, such as network.main.name.
 data Slot { address: Address, property: Text }
@@ -20,26 +20,76 @@ Slot is Shown {
 data Reference { target: Slot, offset: Size }
 
 type Declared = Map<Address, Properties<Reference>>
+type Resolved = Map<Slot, Value<Address>>
 
-// Every link in the result is to a resource that's in it. Apart from cycles, each resource comes
-// after those that it names.
+// Apart from cycles, each resource comes after those that it names.
 pub fn parse(text: Str) -> Layout {
+  claim if succeeds { values.is_closed(result) }
+
   var source = syntax.start(text)
   declared = read_declarations(edit source)
+  layout_of(declared, resolve_all(declared, source))
+}
 
-  var resolved = Map<Slot, Value<Address>>()
+spec fn names_only_declared(value: Value<Reference>, declared: Declared) -> Bool {
+  every reference: Reference {
+    if value.mentions(reference) { declared.has(reference.target.address) }
+  }
+}
+
+spec fn is_linked(resolved: Resolved, address: Address) -> Bool {
+  any _, value in resolved { value.mentions(address) }
+}
+
+fn resolve_all(declared: Declared, source: Scanner) -> Resolved {
+  claim if succeeds {
+    every address: Address {
+      if is_linked(result, address) { declared.has(address) }
+    }
+  }
+
+  var resolved = Resolved()
   for slot in resolution_order(declared, source) {
+    invariant every address: Address {
+      if is_linked(resolved, address) { declared.has(address) }
+    }
+
     resolved[slot] = resolve(declared[slot.address][slot.property], resolved, source)
   }
 
+  resolved
+}
+
+fn layout_of(declared: Declared, resolved: Resolved) -> Layout {
+  // No resource is lost, which would have it deleted.
+  claim every address: Address { result.has(address) == declared.has(address) }
+  claim links_are_from(result, resolved)
+
   var layout = Layout()
-  for address in reading_order(declared) {
-    properties = declared[address]
-    layout[address] =
-      Map.of(properties.keys(), property => { (property, resolved[Slot { address, property }]) })
+  order = reading_order(declared)
+  for at, address in order {
+    invariant every done: Address { layout.has(done) == order[..at].has(done) }
+    invariant links_are_from(layout, resolved)
+
+    var properties = Properties<Address>()
+    for property, _ in declared[address] {
+      invariant every done, value in properties {
+        resolved.get(Slot { address, property: done }) == value
+      }
+
+      properties[property] = resolved[Slot { address, property }]
+    }
+
+    layout[address] = properties
   }
 
   layout
+}
+
+spec fn links_are_from(layout: Layout, resolved: Resolved) -> Bool {
+  every holder: Address, name: Text, target: Address {
+    if values.holds(layout, holder, name, target) { is_linked(resolved, target) }
+  }
 }
 
 fn read_declarations(edit input: Scanner) -> Declared {
@@ -64,9 +114,23 @@ fn read_reference(edit input: Scanner) -> Reference {
 // Puts each property after those that it copies. Ids add nothing to the order, so two resources may
 // refer to each other as long as no property depends on itself.
 fn resolution_order(declared: Declared, source: Scanner) -> List<Slot> {
+  claim if succeeds {
+    every _, properties in declared {
+      every _, value in properties { names_only_declared(value, declared) }
+    }
+  }
+
   var slots = List<Slot>(), copies = List<(Slot, Slot)>()
   for address, properties in declared {
+    invariant every done, checked in declared {
+      _rest.has(done) or every _, value in checked { names_only_declared(value, declared) }
+    }
+
     for property, value in properties {
+      invariant every done, checked in properties {
+        _rest.has(done) or names_only_declared(checked, declared)
+      }
+
       slot = Slot { address, property }
       for reference in value.links() {
         check_target(reference, declared, source)
@@ -92,6 +156,8 @@ fn resolution_order(declared: Declared, source: Scanner) -> List<Slot> {
 
 // A copied value leaves no link behind, so this is the last chance to put its source first.
 fn reading_order(declared: Declared) -> List<Address> {
+  claim every address: Address { result.has(address) == declared.has(address) }
+
   var needs = List<Need>()
   for holder, properties in declared {
     for _, value in properties {
@@ -113,9 +179,21 @@ fn check_target(reference: Reference, declared: Declared, source: Scanner) {
   }
 }
 
-type Resolved = Map<Slot, Value<Address>>
+// A resolved value may only link to what it names, or to what an earlier one links to.
+spec fn may_link(resolved: Resolved, address: Address, names: fn(Reference) -> Bool) -> Bool {
+  is_linked(resolved, address)
+    or any reference: Reference { names(reference) and reference.target.address == address }
+}
 
 fn resolve(value: Value<Reference>, resolved: Resolved, source: Scanner) -> Value<Address> {
+  claim if succeeds {
+    every address: Address {
+      if result.mentions(address) {
+        may_link(resolved, address, reference => value.mentions(reference))
+      }
+    }
+  }
+
   match value {
     :one(item) => resolve_item(item, resolved, source)
     :list(items) => :list(items.flat_map(item => match resolve_item(item, resolved, source) {
@@ -126,6 +204,14 @@ fn resolve(value: Value<Reference>, resolved: Resolved, source: Scanner) -> Valu
 }
 
 fn resolve_item(item: Item<Reference>, resolved: Resolved, source: Scanner) -> Value<Address> {
+  claim if succeeds {
+    every address: Address {
+      if result.mentions(address) {
+        may_link(resolved, address, reference => item.mentions(reference))
+      }
+    }
+  }
+
   match item {
     :number(number) => :one(:number(number))
     :flag(flag) => :one(:flag(flag))
@@ -139,6 +225,14 @@ fn interpolate(
   resolved: Resolved,
   source: Scanner,
 ) -> List<Piece<Address>> {
+  claim if succeeds {
+    every address: Address {
+      if has_link(result, address) {
+        may_link(resolved, address, reference => has_link(pieces, reference))
+      }
+    }
+  }
+
   var out = List<Piece<Address>>()
   for piece in pieces {
     match piece {

@@ -87,7 +87,7 @@ fn read_escape(edit input: Scanner) -> Char {
 }
 
 // Reads what follows an opening quote.
-fn read_pieces<L: Owned>(
+fn read_pieces<L: Owned + Equal>(
   edit input: Scanner,
   read_link: fn(edit Scanner) -> L fails scan.ParseError,
 ) -> List<Piece<L>> {
@@ -109,7 +109,7 @@ fn read_pieces<L: Owned>(
   }
 }
 
-fn read_item<L: Owned>(
+fn read_item<L: Owned + Equal>(
   edit input: Scanner,
   read_link: fn(edit Scanner) -> L fails scan.ParseError,
 ) -> Item<L> {
@@ -124,7 +124,7 @@ fn read_item<L: Owned>(
 }
 
 // `read_link` reads whatever isn't a number, a flag, a text or a list, and what's inside ${…}.
-pub fn read_value<L: Owned>(
+pub fn read_value<L: Owned + Equal>(
   edit input: Scanner,
   read_link: fn(edit Scanner) -> L fails scan.ParseError,
 ) -> Value<L> {
@@ -163,7 +163,7 @@ pub fn read_block<V: Owned>(
   entries
 }
 
-pub fn read_properties<L: Owned>(
+pub fn read_properties<L: Owned + Equal>(
   edit input: Scanner,
   read_link: fn(edit Scanner) -> L fails scan.ParseError,
 ) -> Properties<L> {

@@ -31,8 +31,29 @@ pub type Properties<L> = Map<Text, Value<L>>
 // inventory both reduce to this, so that they can be compared.
 pub type Layout = Map<Address, Properties<Address>>
 
+// This property of the holder has the target's id in it.
+pub spec fn holds(layout: Layout, holder: Address, name: Text, target: Address) -> Bool {
+  layout.has(holder) and layout[holder].has(name) and layout[holder][name].mentions(target)
+}
+
+// Every link is to a resource that's in the layout.
+pub spec fn is_closed(layout: Layout) -> Bool {
+  every holder: Address, name: Text, target: Address {
+    if holds(layout, holder, name, target) { layout.has(target) }
+  }
+}
+
+pub spec fn has_link<L: Equal>(pieces: [Piece<L>], link: L) -> Bool {
+  any piece in pieces { piece is :link(held) and held == link }
+}
+
 // Adds a piece to a text, leaving no literal empty or beside another.
-pub fn add_piece<L>(edit pieces: List<Piece<L>>, take piece: Piece<L>) {
+pub fn add_piece<L: Equal>(edit pieces: List<Piece<L>>, take piece: Piece<L>) {
+  claim every link: L {
+    has_link(pieces, link)
+      == (has_link(old pieces, link) or (piece is :link(added) and added == link))
+  }
+
   if piece is :literal(more) {
     if more.is_empty() { return }
     if edit pieces.last() is some(:literal(text)) { return text.add(more) }
@@ -41,8 +62,8 @@ pub fn add_piece<L>(edit pieces: List<Piece<L>>, take piece: Piece<L>) {
   pieces.push(piece)
 }
 
-spec fn Item.mentions<L: Equal>(self, link: L) -> Bool {
-  self is :string(pieces) and any piece in pieces { piece is :link(held) and held == link }
+pub spec fn Item.mentions<L: Equal>(self, link: L) -> Bool {
+  self is :string(pieces) and has_link(pieces, link)
 }
 
 pub spec fn Value.mentions<L: Equal>(self, link: L) -> Bool {
