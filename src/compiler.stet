@@ -8,7 +8,7 @@ import ./script
 import ./values { Layout }
 
 pub fn compile(wanted: Layout, inventory: Inventory, fixed: Fixed) -> Text {
-  proved require has_unique_addresses(inventory.resources)
+  proved require values.is_closed(wanted), has_unique_addresses(inventory.resources)
 
   // No script leaves here without a rehearsal.
   claim if succeeds {

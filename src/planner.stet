@@ -2,10 +2,13 @@
 // replacement exists before anything is pointed at it, and by the time that the old resource is
 // deleted, only others that are being deleted can still refer to it.
 import ./fixed { Fixed }
-import ./ordering { Need }
+import ./ordering { Need, firmly_needs, is_ring }
+import ./plan_rules {
+  creates_before_using, has_handle, has_placeholder, holds_firmly, is_created, sets_handle,
+}
 import ./replacements { Reason, Replacements }
 import ./script { Change, Changes, Handle, Step }
-import ./values { Address, Id, Layout, Properties, Value }
+import ./values { Address, Id, Layout, Properties, Value, holds, is_closed }
 
 // Why a step is in the plan.
 pub type Purpose =
@@ -32,6 +35,26 @@ type Planner {
 
 // `ids` has the id of each resource in `current`.
 pub fn plan(wanted: Layout, current: Layout, ids: Map<Address, Id>, fixed: Fixed) -> List<Planned> {
+  proved require is_closed(wanted)
+
+  // A placeholder is only used after its create.
+  claim if succeeds { creates_before_using(result) }
+
+  // Whatever is new or replaced is created, and nothing else is.
+  spec replaced = replacements.find(wanted, current, fixed)
+  claim if succeeds {
+    every address: Address {
+      is_created(result, result.size, address)
+        == (wanted.has(address) and (not current.has(address) or replaced.has(address)))
+    }
+  }
+
+  // It only gives up at a real ring, all of whose members have to be created.
+  claim if fails :cant_create(ring) {
+    is_ring(ring, (holder, target) => holds_firmly(wanted, fixed, holder, target))
+      and every member in ring { not current.has(member) or replaced.has(member) }
+  }
+
   // A resource that's still declared is only deleted, or created anew, if its replacement is
   // forced.
   claim if succeeds {
@@ -39,7 +62,7 @@ pub fn plan(wanted: Layout, current: Layout, ids: Map<Address, Id>, fixed: Fixed
       if planned.step.created_or_deleted() is some(address)
           and wanted.has(address)
           and current.has(address) {
-        replacements.find(wanted, current, fixed).has(address)
+        replaced.has(address)
       }
     }
   }
@@ -55,7 +78,10 @@ pub fn plan(wanted: Layout, current: Layout, ids: Map<Address, Id>, fixed: Fixed
     replaced: replacements.find(wanted, current, fixed),
   }
 
-  planner.creates() + planner.updates() + planner.deletes()
+  creates = planner.creates()
+  rest = planner.updates() + planner.deletes()
+  proof after_creates(planner, creates, rest)
+  creates + rest
 }
 
 spec fn Planner.spares_kept(self, steps: [Planned]) -> Bool {
@@ -70,32 +96,87 @@ fn Planner.is_kept(self, address: Address) -> Bool {
   @wanted.has(address) and @current.has(address) and not @replaced.has(address)
 }
 
+spec fn Planner.is_new(self, address: Address) -> Bool {
+  @wanted.has(address) and not @is_kept(address)
+}
+
 fn Planner.with_handles(self, value: Value<Address>) -> Value<Handle> {
+  claim every target: Address {
+    if result.mentions(Handle.placeholder(target)) {
+      value.mentions(target) and not @is_kept(target)
+    }
+  }
+
   value.map_links(target => {
     if @is_kept(target) { Handle.known(@ids[target]) } else { Handle.placeholder(target) }
   })
 }
 
-fn Planner.creates(self) -> List<Planned> {
-  claim if succeeds { @spares_kept(result) }
-  claim if @is_settled() { succeeds and result.is_empty() }
+// Returns the resources of `wanted` that have to be created, or those of `current` that have to go.
+fn Planner.not_kept(self, layout: Layout) -> List<Address> {
+  claim result.all_distinct(address => address)
+  claim every address: Address {
+    result.has(address) == (layout.has(address) and not @is_kept(address))
+  }
 
-  addresses = @wanted.keys().filter(address => not @is_kept(address))
+  claim if @is_settled() and (layout == @wanted or layout == @current) { result.is_empty() }
+
+  layout.keys().filter(address => not @is_kept(address))
+}
+
+spec fn Planner.awaits_only_new(self, steps: [Planned]) -> Bool {
+  every planned in steps {
+    every address: Address {
+      if has_placeholder(planned.step, address) { @is_new(address) }
+    }
+  }
+}
+
+spec fn Planner.creates_all(self, steps: [Planned]) -> Bool {
+  opaque
+  creates_before_using(steps)
+    and every address: Address { is_created(steps, steps.size, address) == @is_new(address) }
+}
+
+spec fn Planner.can_follow_creates(self, steps: [Planned]) -> Bool {
+  @awaits_only_new(steps) and every planned in steps { planned.step is not :create(_, _) }
+}
+
+proof fn after_creates(planner: Planner, first: [Planned], rest: [Planned]) {
+  require planner.creates_all(first), planner.can_follow_creates(rest)
+  claim planner.creates_all(first + rest)
+}
+
+fn Planner.creates(self) -> List<Planned> {
+  proved require is_closed(@wanted)
+  claim if succeeds { @spares_kept(result) and @creates_all(result) }
+  claim if @is_settled() { succeeds and result.is_empty() }
+  claim if fails problem {
+    problem is :cant_create(ring)
+      and is_ring(ring, (holder, target) => holds_firmly(@wanted, @fixed, holder, target))
+      and every member in ring { @is_new(member) }
+  }
+
+  addresses = @not_kept(@wanted)
   order = ordering.order(addresses, needs_of(addresses, @wanted, @fixed)) catch ring {
     fail Impossible.cant_create(ring.members)
   }
 
   var unborn = Set.of(addresses), creates = List<Planned>(), completions = List<Planned>()
-  for address in order {
-    var properties = Properties<Handle>(), later = Changes()
-    for name, value in @wanted[address] {
-      if value.links().any(target => unborn.has(target)) {
-        later[name] = :set(@with_handles(value))
-      } else {
-        properties[name] = @with_handles(value)
-      }
+  for at, address in order {
+    invariant creates.size == at
+    invariant every done in 0..at {
+      creates[done].step is :create(made, _) and made == order[done]
     }
 
+    invariant every other: Address {
+      if @is_new(other) { unborn.has(other) or order[..at].has(other) }
+    }
+
+    invariant creates_before_using(creates) and @can_follow_creates(completions)
+    invariant @spares_kept(completions)
+
+    (properties, later) = @split(address, unborn)
     unborn.swap_remove(address)
     purpose: Purpose = if @replaced.get(address) is some(reason) { :replace(reason) } else { :add }
     creates.push(Planned { step: :create(address, properties), purpose })
@@ -105,17 +186,47 @@ fn Planner.creates(self) -> List<Planned> {
     }
   }
 
+  proof after_creates(self, creates, completions)
   creates + completions
 }
 
+// Splits a new resource's properties into those that its create can set, and those that have to
+// wait.
+fn Planner.split(self, address: Address, unborn: Set<Address>) -> (Properties<Handle>, Changes) {
+  proved require is_closed(@wanted)
+  claim every target: Address {
+    if has_handle(result.0, :placeholder(target)) { @is_new(target) and not unborn.has(target) }
+  }
+
+  claim every target: Address {
+    if sets_handle(result.1, :placeholder(target)) { @is_new(target) }
+  }
+
+  var properties = Properties<Handle>(), later = Changes()
+  for name, value in @wanted[address] {
+    prove every target: Address {
+      value.mentions(target) == holds(@wanted, address, name, target)
+    }
+
+    if value.links().any(target => unborn.has(target)) {
+      later[name] = :set(@with_handles(value))
+    } else {
+      properties[name] = @with_handles(value)
+    }
+  }
+
+  (properties, later)
+}
+
 fn Planner.updates(self) -> List<Planned> {
-  claim @spares_kept(result)
+  proved require is_closed(@wanted)
+  claim @spares_kept(result) and @can_follow_creates(result)
   claim if @is_settled() { result.is_empty() }
 
   var updates = List<Planned>()
-  for address, properties in @wanted {
+  for address, _ in @wanted {
     if not @is_kept(address) { continue }
-    changes = @changes(@current[address], properties)
+    changes = @changes(address)
     if changes.is_empty() { continue }
     updates.push(Planned {
       step: :update(address, :known(@ids[address]), changes),
@@ -126,11 +237,21 @@ fn Planner.updates(self) -> List<Planned> {
   updates
 }
 
-fn Planner.changes(self, before: Properties<Address>, after: Properties<Address>) -> Changes {
-  claim if before == after and @replaced.is_empty() { result.is_empty() }
+fn Planner.changes(self, address: Address) -> Changes {
+  proved require is_closed(@wanted), @is_kept(address)
+  claim if @is_settled() { result.is_empty() }
+  claim every target: Address {
+    if sets_handle(result, :placeholder(target)) { @is_new(target) }
+  }
 
+  before = @current[address]
+  after = @wanted[address]
   var changes = Changes()
   for name, value in after {
+    prove every target: Address {
+      value.mentions(target) == holds(@wanted, address, name, target)
+    }
+
     if before.get(name) != value or value.links().any(target => @replaced.has(target)) {
       changes[name] = :set(@with_handles(value))
     }
@@ -145,10 +266,11 @@ fn Planner.changes(self, before: Properties<Address>, after: Properties<Address>
 
 // Takes resources down in the reverse of an order in which they could be built.
 fn Planner.deletes(self) -> List<Planned> {
-  claim if succeeds { @spares_kept(result) }
+  claim if succeeds { @spares_kept(result) and @can_follow_creates(result) }
+  claim if fails problem { problem is :cant_delete(_) }
   claim if @is_settled() { succeeds and result.is_empty() }
 
-  addresses = @current.keys().filter(address => not @is_kept(address)).reversed()
+  addresses = @not_kept(@current).reversed()
 
   // Referring to itself doesn't keep a resource from being deleted.
   needs = needs_of(addresses, @current, @fixed).filter(need => need.holder != need.target)
@@ -156,11 +278,10 @@ fn Planner.deletes(self) -> List<Planned> {
 
   var gone = Set<Address>(), detaches = List<Planned>(), deletes = List<Planned>()
   for address in order.reversed() {
-    var earlier = Changes()
-    for name, value in @current[address] {
-      if value.links().any(target => gone.has(target)) { earlier[name] = :unset }
-    }
+    invariant @can_follow_creates(detaches) and @can_follow_creates(deletes)
+    invariant @spares_kept(detaches) and @spares_kept(deletes)
 
+    earlier = unset_links(@current[address], gone)
     gone.add(address)
     id = @ids[address]
     if not earlier.is_empty() {
@@ -174,14 +295,63 @@ fn Planner.deletes(self) -> List<Planned> {
   detaches + deletes
 }
 
+// Unsets each property that links to one of the targets.
+fn unset_links(properties: Properties<Address>, targets: Set<Address>) -> Changes {
+  claim every _, change in result { change is :unset }
+
+  var changes = Changes()
+  for name, value in properties {
+    if value.links().any(target => targets.has(target)) { changes[name] = :unset }
+  }
+
+  changes
+}
+
 // A fixed property can't be set after a create or unset before a delete, so its needs are firm.
 fn needs_of(holders: [Address], layout: Layout, fixed: Fixed) -> List<Need> {
+  claim every holder: Address, target: Address {
+    firmly_needs(result, holder, target)
+      == (holders.has(holder) and holds_firmly(layout, fixed, holder, target))
+  }
+
   var needs = List<Need>()
-  for holder in holders {
-    for name, value in layout[holder] {
-      is_firm = fixed.has(holder.kind, name)
-      for target in value.links() { needs.push(Need { holder, target, is_firm }) }
+  for at, holder in holders {
+    invariant every done: Address, target: Address {
+      firmly_needs(needs, done, target)
+        == (holders[..at].has(done) and holds_firmly(layout, fixed, done, target))
     }
+
+    needs.append(needs_of_one(holder, layout, fixed))
+  }
+
+  needs
+}
+
+fn needs_of_one(holder: Address, layout: Layout, fixed: Fixed) -> List<Need> {
+  claim every need in result {
+    need.holder == holder and (not need.is_firm or holds_firmly(layout, fixed, holder, need.target))
+  }
+
+  claim every target: Address {
+    if holds_firmly(layout, fixed, holder, target) { firmly_needs(result, holder, target) }
+  }
+
+  var needs = List<Need>()
+  properties = layout[holder]
+  for name, value in properties {
+    invariant every need in needs {
+      need.holder == holder
+        and (not need.is_firm or holds_firmly(layout, fixed, holder, need.target))
+    }
+
+    invariant every done: Text, target: Address {
+      if fixed.has(holder.kind, done) and holds(layout, holder, done, target) {
+        _rest.has(done) or firmly_needs(needs, holder, target)
+      }
+    }
+
+    is_firm = fixed.has(holder.kind, name)
+    needs.append(value.links().map(target => Need { holder, target, is_firm }))
   }
 
   needs
