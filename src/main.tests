@@ -59,6 +59,17 @@ test "a change that no order of steps can make is refused" with scenarios {
   })
 }
 
+test "a ring that can't be taken down is named" with scenarios {
+  with_example(() => {
+    write_file("inventory", `server.a @a { subnet = @b } subnet.b @b { network = @a }`)
+    expect run_command(plan_site) == failed(
+      1,
+      "none of these can be deleted first, since each holds the next one's id in a fixed property: "
+        + "subnet.b -> server.a -> subnet.b",
+    )
+  })
+}
+
 test "a missing inventory isn't taken for an empty one" with scenarios {
   with_example(() => {
     expect run_command("plan site -i typo -f fixed") == failed(2, "typo: no such file or folder")

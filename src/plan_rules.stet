@@ -2,7 +2,7 @@
 import ./fixed { Fixed }
 import ./planner { Planned }
 import ./script { Changes, Handle, Step }
-import ./values { Address, Layout, Properties, holds }
+import ./values { Address, Id, Layout, Properties, holds }
 
 pub spec fn has_handle(properties: Properties<Handle>, handle: Handle) -> Bool {
   any _, value in properties { value.mentions(handle) }
@@ -13,7 +13,7 @@ pub spec fn sets_handle(changes: Changes, handle: Handle) -> Bool {
 }
 
 // The step puts this id or placeholder in a property.
-pub spec fn writes(step: Step, handle: Handle) -> Bool {
+spec fn writes(step: Step, handle: Handle) -> Bool {
   match step {
     :create(_, properties) => has_handle(properties, handle)
     :update(_, _, changes) => sets_handle(changes, handle)
@@ -38,6 +38,55 @@ pub spec fn creates_before_using(plan: [Planned]) -> Bool {
   every at, planned in plan {
     every address: Address {
       if has_placeholder(planned.step, address) { is_created(plan, at, address) }
+    }
+  }
+}
+
+pub spec fn writes_id(step: Step, id: Id) -> Bool {
+  opaque
+  writes(step, :known(id))
+}
+
+pub spec fn is_deleted(plan: [Planned], address: Address) -> Bool {
+  any planned in plan { planned.step is :delete(gone, _) and gone == address }
+}
+
+// After this step, the resource with this id no longer has the value that this property had.
+spec fn releases(step: Step, holder: Id?, name: Text) -> Bool {
+  match step {
+    :update(_, :known(id), changes) => holder == id and changes.has(name)
+    :delete(_, id) => holder == id
+    else => false
+  }
+}
+
+// One of the first `count` steps releases it.
+pub spec fn is_released(plan: [Planned], count: Int, holder: Id?, name: Text) -> Bool {
+  any at, planned in plan { at < count and releases(planned.step, holder, name) }
+}
+
+// By the time of each delete, every reference that another resource had to it is gone.
+pub spec fn releases_before_deleting(
+  plan: [Planned],
+  current: Layout,
+  ids: Map<Address, Id>,
+) -> Bool {
+  every at, planned in plan {
+    if planned.step is :delete(address, id) {
+      ids.get(address) == id and every holder: Address, name: Text {
+        if holder != address and holds(current, holder, name, address) {
+          is_released(plan, at, ids.get(holder), name)
+        }
+      }
+    }
+  }
+}
+
+// No step makes a new reference to a resource that's deleted, whether before or after.
+pub spec fn writes_no_deleted_id(plan: [Planned]) -> Bool {
+  every planned in plan {
+    if planned.step is :delete(_, id) {
+      every other in plan { not writes_id(other.step, id) }
     }
   }
 }

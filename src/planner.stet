@@ -1,10 +1,13 @@
 // Lowers the difference between two layouts to steps: creates, then updates, then deletes. So a
 // replacement exists before anything is pointed at it, and by the time that the old resource is
 // deleted, only others that are being deleted can still refer to it.
+part proofs/planner
+
 import ./fixed { Fixed }
 import ./ordering { Need, firmly_needs, is_ring }
 import ./plan_rules {
-  creates_before_using, has_handle, has_placeholder, holds_firmly, is_created, sets_handle,
+  creates_before_using, has_handle, has_placeholder, holds_firmly, is_created, is_deleted,
+  is_released, releases_before_deleting, sets_handle, writes_id, writes_no_deleted_id,
 }
 import ./replacements { Reason, Replacements }
 import ./script { Change, Changes, Handle, Step }
@@ -36,6 +39,13 @@ type Planner {
 // `ids` has the id of each resource in `current`.
 pub fn plan(wanted: Layout, current: Layout, ids: Map<Address, Id>, fixed: Fixed) -> List<Planned> {
   proved require is_closed(wanted)
+  proved require every a, id in ids {
+    every b, other in ids { a == b or id != other }
+  }
+
+  // Nothing is deleted while another resource still refers to it.
+  claim if succeeds { releases_before_deleting(result, current, ids) }
+  claim if succeeds { writes_no_deleted_id(result) }
 
   // A placeholder is only used after its create.
   claim if succeeds { creates_before_using(result) }
@@ -49,10 +59,25 @@ pub fn plan(wanted: Layout, current: Layout, ids: Map<Address, Id>, fixed: Fixed
     }
   }
 
-  // It only gives up at a real ring, all of whose members have to be created.
+  // Whatever is replaced or no longer declared is deleted, and nothing else is.
+  claim if succeeds {
+    every address: Address {
+      is_deleted(result, address)
+        == (current.has(address) and (not wanted.has(address) or replaced.has(address)))
+    }
+  }
+
+  // It only gives up at a real ring, whose members all have to be created, or all deleted.
   claim if fails :cant_create(ring) {
     is_ring(ring, (holder, target) => holds_firmly(wanted, fixed, holder, target))
       and every member in ring { not current.has(member) or replaced.has(member) }
+  }
+
+  claim if fails :cant_delete(ring) {
+    is_ring(
+      ring,
+      (holder, target) => holder != target and holds_firmly(current, fixed, holder, target),
+    ) and every member in ring { not wanted.has(member) or replaced.has(member) }
   }
 
   // A resource that's still declared is only deleted, or created anew, if its replacement is
@@ -79,25 +104,16 @@ pub fn plan(wanted: Layout, current: Layout, ids: Map<Address, Id>, fixed: Fixed
   }
 
   creates = planner.creates()
-  rest = planner.updates() + planner.deletes()
-  proof after_creates(planner, creates, rest)
-  creates + rest
+  updates = planner.updates()
+  deletes = planner.deletes()
+  proof after_creates(planner, creates, updates)
+  proof after_creates(planner, creates + updates, deletes)
+  proof after_updates(planner, creates, updates, deletes)
+  creates + updates + deletes
 }
-
-spec fn Planner.spares_kept(self, steps: [Planned]) -> Bool {
-  every planned in steps {
-    if planned.step.created_or_deleted() is some(address) { not @is_kept(address) }
-  }
-}
-
-spec fn Planner.is_settled(self) -> Bool { @wanted == @current and @replaced.is_empty() }
 
 fn Planner.is_kept(self, address: Address) -> Bool {
   @wanted.has(address) and @current.has(address) and not @replaced.has(address)
-}
-
-spec fn Planner.is_new(self, address: Address) -> Bool {
-  @wanted.has(address) and not @is_kept(address)
 }
 
 fn Planner.with_handles(self, value: Value<Address>) -> Value<Handle> {
@@ -105,6 +121,10 @@ fn Planner.with_handles(self, value: Value<Address>) -> Value<Handle> {
     if result.mentions(Handle.placeholder(target)) {
       value.mentions(target) and not @is_kept(target)
     }
+  }
+
+  claim every id: Id {
+    if result.mentions(Handle.known(id)) { @is_kept_id(id) }
   }
 
   value.map_links(target => {
@@ -124,32 +144,10 @@ fn Planner.not_kept(self, layout: Layout) -> List<Address> {
   layout.keys().filter(address => not @is_kept(address))
 }
 
-spec fn Planner.awaits_only_new(self, steps: [Planned]) -> Bool {
-  every planned in steps {
-    every address: Address {
-      if has_placeholder(planned.step, address) { @is_new(address) }
-    }
-  }
-}
-
-spec fn Planner.creates_all(self, steps: [Planned]) -> Bool {
-  opaque
-  creates_before_using(steps)
-    and every address: Address { is_created(steps, steps.size, address) == @is_new(address) }
-}
-
-spec fn Planner.can_follow_creates(self, steps: [Planned]) -> Bool {
-  @awaits_only_new(steps) and every planned in steps { planned.step is not :create(_, _) }
-}
-
-proof fn after_creates(planner: Planner, first: [Planned], rest: [Planned]) {
-  require planner.creates_all(first), planner.can_follow_creates(rest)
-  claim planner.creates_all(first + rest)
-}
-
 fn Planner.creates(self) -> List<Planned> {
   proved require is_closed(@wanted)
   claim if succeeds { @spares_kept(result) and @creates_all(result) }
+  claim if succeeds { @writes_only_kept(result) and has_no_delete(result) }
   claim if @is_settled() { succeeds and result.is_empty() }
   claim if fails problem {
     problem is :cant_create(ring)
@@ -174,7 +172,8 @@ fn Planner.creates(self) -> List<Planned> {
     }
 
     invariant creates_before_using(creates) and @can_follow_creates(completions)
-    invariant @spares_kept(completions)
+    invariant @spares_kept(completions) and has_no_delete(completions)
+    invariant @writes_only_kept(creates) and @writes_only_kept(completions)
 
     (properties, later) = @split(address, unborn)
     unborn.swap_remove(address)
@@ -202,6 +201,10 @@ fn Planner.split(self, address: Address, unborn: Set<Address>) -> (Properties<Ha
     if sets_handle(result.1, :placeholder(target)) { @is_new(target) }
   }
 
+  claim every id: Id {
+    if has_handle(result.0, :known(id)) or sets_handle(result.1, :known(id)) { @is_kept_id(id) }
+  }
+
   var properties = Properties<Handle>(), later = Changes()
   for name, value in @wanted[address] {
     prove every target: Address {
@@ -221,10 +224,19 @@ fn Planner.split(self, address: Address, unborn: Set<Address>) -> (Properties<Ha
 fn Planner.updates(self) -> List<Planned> {
   proved require is_closed(@wanted)
   claim @spares_kept(result) and @can_follow_creates(result)
+  claim @writes_only_kept(result) and has_no_delete(result) and @releases_doomed(result)
   claim if @is_settled() { result.is_empty() }
 
   var updates = List<Planned>()
   for address, _ in @wanted {
+    invariant @spares_kept(updates) and @can_follow_creates(updates)
+    invariant @writes_only_kept(updates) and has_no_delete(updates)
+    invariant every holder: Address, name: Text {
+      if not _rest.has(holder) and @is_kept(holder) and @holds_doomed(holder, name) {
+        is_released(updates, updates.size, @ids.get(holder), name)
+      }
+    }
+
     if not @is_kept(address) { continue }
     changes = @changes(address)
     if changes.is_empty() { continue }
@@ -244,10 +256,22 @@ fn Planner.changes(self, address: Address) -> Changes {
     if sets_handle(result, :placeholder(target)) { @is_new(target) }
   }
 
+  claim every id: Id {
+    if sets_handle(result, :known(id)) { @is_kept_id(id) }
+  }
+
+  claim every name: Text {
+    if @holds_doomed(address, name) { result.has(name) }
+  }
+
   before = @current[address]
   after = @wanted[address]
   var changes = Changes()
   for name, value in after {
+    invariant every done, _ in after {
+      if @holds_doomed(address, done) { _rest.has(done) or changes.has(done) }
+    }
+
     prove every target: Address {
       value.mentions(target) == holds(@wanted, address, name, target)
     }
@@ -258,6 +282,12 @@ fn Planner.changes(self, address: Address) -> Changes {
   }
 
   for name, _ in before {
+    invariant every done, _ in before {
+      if @holds_doomed(address, done) {
+        changes.has(done) or (_rest.has(done) and not after.has(done))
+      }
+    }
+
     if not after.has(name) { changes[name] = :unset }
   }
 
@@ -267,17 +297,30 @@ fn Planner.changes(self, address: Address) -> Changes {
 // Takes resources down in the reverse of an order in which they could be built.
 fn Planner.deletes(self) -> List<Planned> {
   claim if succeeds { @spares_kept(result) and @can_follow_creates(result) }
-  claim if fails problem { problem is :cant_delete(_) }
+  claim if succeeds { @writes_only_kept(result) and @deletes_all(result) }
+  claim if fails problem {
+    problem is :cant_delete(ring)
+      and is_ring(
+        ring,
+        (holder, target) => holder != target and holds_firmly(@current, @fixed, holder, target),
+      )
+      and every member in ring { @is_doomed(member) }
+  }
+
   claim if @is_settled() { succeeds and result.is_empty() }
 
   addresses = @not_kept(@current).reversed()
 
   // Referring to itself doesn't keep a resource from being deleted.
   needs = needs_of(addresses, @current, @fixed).filter(need => need.holder != need.target)
-  order = ordering.order(addresses, needs) catch ring { fail Impossible.cant_delete(ring.members) }
+  built = ordering.order(addresses, needs) catch ring { fail Impossible.cant_delete(ring.members) }
+  order = built.reversed()
 
   var gone = Set<Address>(), detaches = List<Planned>(), deletes = List<Planned>()
-  for address in order.reversed() {
+  for at, address in order {
+    invariant every other: Address { gone.has(other) == order[..at].has(other) }
+    invariant @are_detaches(detaches, order[..at]) and @are_deletes(deletes, order[..at])
+    invariant has_no_delete(detaches) and @writes_only_kept(detaches) and @writes_only_kept(deletes)
     invariant @can_follow_creates(detaches) and @can_follow_creates(deletes)
     invariant @spares_kept(detaches) and @spares_kept(deletes)
 
@@ -292,12 +335,17 @@ fn Planner.deletes(self) -> List<Planned> {
     deletes.push(Planned { step: :delete(address, id), purpose })
   }
 
+  proof after_detaches(self, order, detaches, deletes)
   detaches + deletes
 }
 
 // Unsets each property that links to one of the targets.
 fn unset_links(properties: Properties<Address>, targets: Set<Address>) -> Changes {
   claim every _, change in result { change is :unset }
+  claim every name: Text {
+    result.has(name)
+      == (properties.has(name) and any target in targets { properties[name].mentions(target) })
+  }
 
   var changes = Changes()
   for name, value in properties {
