@@ -91,6 +91,16 @@ pub spec fn writes_no_deleted_id(plan: [Planned]) -> Bool {
   }
 }
 
+pub spec fn names_nothing_fixed(changes: Changes, address: Address, fixed: Fixed) -> Bool {
+  every name, _ in changes { not fixed.has(address.kind, name) }
+}
+
+pub spec fn updates_nothing_fixed(plan: [Planned], fixed: Fixed) -> Bool {
+  every planned in plan {
+    if planned.step is :update(address, _, changes) { names_nothing_fixed(changes, address, fixed) }
+  }
+}
+
 // A fixed property of the holder has the target's id in it.
 pub spec fn holds_firmly(layout: Layout, fixed: Fixed, holder: Address, target: Address) -> Bool {
   any name: Text {

@@ -7,7 +7,8 @@ import ./fixed { Fixed }
 import ./ordering { Need, firmly_needs, is_ring }
 import ./plan_rules {
   creates_before_using, has_handle, has_placeholder, holds_firmly, is_created, is_deleted,
-  is_released, releases_before_deleting, sets_handle, writes_id, writes_no_deleted_id,
+  is_released, names_nothing_fixed, releases_before_deleting, sets_handle, updates_nothing_fixed,
+  writes_id, writes_no_deleted_id,
 }
 import ./replacements { Reason, Replacements }
 import ./script { Change, Changes, Handle, Step }
@@ -49,6 +50,9 @@ pub fn plan(wanted: Layout, current: Layout, ids: Map<Address, Id>, fixed: Fixed
 
   // A placeholder is only used after its create.
   claim if succeeds { creates_before_using(result) }
+
+  // No update sets or unsets a fixed property.
+  claim if succeeds { updates_nothing_fixed(result, fixed) }
 
   // Whatever is new or replaced is created, and nothing else is.
   spec replaced = replacements.find(wanted, current, fixed)
@@ -148,6 +152,7 @@ fn Planner.creates(self) -> List<Planned> {
   proved require is_closed(@wanted)
   claim if succeeds { @spares_kept(result) and @creates_all(result) }
   claim if succeeds { @writes_only_kept(result) and has_no_delete(result) }
+  claim if succeeds { updates_nothing_fixed(result, @fixed) }
   claim if @is_settled() { succeeds and result.is_empty() }
   claim if fails problem {
     problem is :cant_create(ring)
@@ -168,12 +173,13 @@ fn Planner.creates(self) -> List<Planned> {
     }
 
     invariant every other: Address {
-      if @is_new(other) { unborn.has(other) or order[..at].has(other) }
+      unborn.has(other) == (@is_new(other) and not order[..at].has(other))
     }
 
     invariant creates_before_using(creates) and @can_follow_creates(completions)
     invariant @spares_kept(completions) and has_no_delete(completions)
     invariant @writes_only_kept(creates) and @writes_only_kept(completions)
+    invariant updates_nothing_fixed(completions, @fixed)
 
     (properties, later) = @split(address, unborn)
     unborn.swap_remove(address)
@@ -193,6 +199,8 @@ fn Planner.creates(self) -> List<Planned> {
 // wait.
 fn Planner.split(self, address: Address, unborn: Set<Address>) -> (Properties<Handle>, Changes) {
   proved require is_closed(@wanted)
+  proved require every target in unborn { not holds_firmly(@wanted, @fixed, address, target) }
+  claim names_nothing_fixed(result.1, address, @fixed)
   claim every target: Address {
     if has_handle(result.0, :placeholder(target)) { @is_new(target) and not unborn.has(target) }
   }
@@ -223,6 +231,8 @@ fn Planner.split(self, address: Address, unborn: Set<Address>) -> (Properties<Ha
 
 fn Planner.updates(self) -> List<Planned> {
   proved require is_closed(@wanted)
+  proved require replacements.can_keep_the_rest(@wanted, @current, @fixed, @replaced)
+  claim updates_nothing_fixed(result, @fixed)
   claim @spares_kept(result) and @can_follow_creates(result)
   claim @writes_only_kept(result) and has_no_delete(result) and @releases_doomed(result)
   claim if @is_settled() { result.is_empty() }
@@ -231,6 +241,7 @@ fn Planner.updates(self) -> List<Planned> {
   for address, _ in @wanted {
     invariant @spares_kept(updates) and @can_follow_creates(updates)
     invariant @writes_only_kept(updates) and has_no_delete(updates)
+    invariant updates_nothing_fixed(updates, @fixed)
     invariant every holder: Address, name: Text {
       if not _rest.has(holder) and @is_kept(holder) and @holds_doomed(holder, name) {
         is_released(updates, updates.size, @ids.get(holder), name)
@@ -251,6 +262,8 @@ fn Planner.updates(self) -> List<Planned> {
 
 fn Planner.changes(self, address: Address) -> Changes {
   proved require is_closed(@wanted), @is_kept(address)
+  proved require replacements.can_keep_the_rest(@wanted, @current, @fixed, @replaced)
+  claim names_nothing_fixed(result, address, @fixed)
   claim if @is_settled() { result.is_empty() }
   claim every target: Address {
     if sets_handle(result, :placeholder(target)) { @is_new(target) }
@@ -298,6 +311,7 @@ fn Planner.changes(self, address: Address) -> Changes {
 fn Planner.deletes(self) -> List<Planned> {
   claim if succeeds { @spares_kept(result) and @can_follow_creates(result) }
   claim if succeeds { @writes_only_kept(result) and @deletes_all(result) }
+  claim if succeeds { updates_nothing_fixed(result, @fixed) }
   claim if fails problem {
     problem is :cant_delete(ring)
       and is_ring(
@@ -315,6 +329,11 @@ fn Planner.deletes(self) -> List<Planned> {
   needs = needs_of(addresses, @current, @fixed).filter(need => need.holder != need.target)
   built = ordering.order(addresses, needs) catch ring { fail Impossible.cant_delete(ring.members) }
   order = built.reversed()
+  prove every at in 0..order.size {
+    every earlier in 0..at {
+      order[at] != order[earlier] and not firmly_needs(needs, order[at], order[earlier])
+    }
+  }
 
   var gone = Set<Address>(), detaches = List<Planned>(), deletes = List<Planned>()
   for at, address in order {
@@ -323,8 +342,11 @@ fn Planner.deletes(self) -> List<Planned> {
     invariant has_no_delete(detaches) and @writes_only_kept(detaches) and @writes_only_kept(deletes)
     invariant @can_follow_creates(detaches) and @can_follow_creates(deletes)
     invariant @spares_kept(detaches) and @spares_kept(deletes)
+    invariant updates_nothing_fixed(detaches, @fixed)
 
+    prove every target in gone { not holds_firmly(@current, @fixed, address, target) }
     earlier = unset_links(@current[address], gone)
+    prove names_nothing_fixed(earlier, address, @fixed)
     gone.add(address)
     id = @ids[address]
     if not earlier.is_empty() {

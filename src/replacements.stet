@@ -58,6 +58,24 @@ spec fn is_listed(ties: TiesByTarget, target: Address, tie: Tie) -> Bool {
   ties.has(target) and ties[target].has(tie)
 }
 
+// A resource that isn't replaced can be made as declared without touching a fixed property.
+pub spec fn can_keep_the_rest(
+  wanted: Layout,
+  current: Layout,
+  fixed: Fixed,
+  found: Replacements,
+) -> Bool {
+  every holder: Address, name: Text {
+    if wanted.has(holder)
+        and current.has(holder)
+        and not found.has(holder)
+        and fixed.has(holder.kind, name) {
+      current[holder].get(name) == wanted[holder].get(name)
+        and every target, _ in found { not values.holds(wanted, holder, name, target) }
+    }
+  }
+}
+
 // A fixed property that's to hold the id of a newly declared resource counts as changing.
 pub fn find(wanted: Layout, current: Layout, fixed: Fixed) -> Replacements {
   // Nothing is replaced without a true reason.
@@ -72,6 +90,8 @@ pub fn find(wanted: Layout, current: Layout, fixed: Fixed) -> Replacements {
   claim every tie: Tie {
     if result.has(tie.target) and is_tied(wanted, current, fixed, tie) { result.has(tie.holder) }
   }
+
+  claim can_keep_the_rest(wanted, current, fixed, result)
 
   var found = changed_resources(wanted, current, fixed), followed = 0
   ties = ties_by_target(wanted, current, fixed)
@@ -91,6 +111,14 @@ pub fn find(wanted: Layout, current: Layout, fixed: Fixed) -> Replacements {
 
     if ties.get(found.key_at(followed)) is some(held) { replace_holders(edit found, held) }
     followed += 1
+  }
+
+  prove every holder: Address, property: Text, target: Address {
+    if current.has(holder)
+        and fixed.has(holder.kind, property)
+        and values.holds(wanted, holder, property, target) {
+      is_tied(wanted, current, fixed, Tie { holder, property, target })
+    }
   }
 
   found
