@@ -97,9 +97,17 @@ test "running out of ids is a failure, and not a bug" {
   expect compiled(`x.a {}`, "last_id {Int.max_value()}") fails runner.Rejection.out_of_ids
 }
 
-test "a rehearsal notices a script that's refused, unreadable or incomplete" {
+test "a rehearsal notices a script that's refused, wrong or incomplete" {
   before = inventory_file.parse("")
-  steps = each("delete x.b @b", "create", "create x.a \{ p = 2 }", "")
-  text = "for inventory {inventory_file.fingerprint(before)} {steps} end"
-  expect not rehearse(text, declarations.parse(`x.a { p = 1 }`), before, fixed.parse(""))
+  steps = each("delete x.b @b", "create x.a \{ p = 2 }", "")
+  printed = script.parse("for inventory {inventory_file.fingerprint(before)} {steps} end")
+  expect not rehearse(printed, declarations.parse(`x.a { p = 1 }`), before, fixed.parse(""))
+}
+
+test "reading back notices a script that's unreadable, or isn't the plan" {
+  plan = planner.plan(declarations.parse(`x.a { p = 1 }`), Map(), Map(), fixed.parse(""))
+  expect read_back(`for inventory 0 create x.a { p = 1 } end`, plan) is not none
+
+  steps = each("create", "", `create x.a { p = "1" }`, `create x.a { p = 1 } delete x.a @a`)
+  expect read_back("for inventory 0 {steps} end", plan) is none
 }

@@ -1,7 +1,9 @@
 // The made-up inventory. Like a real provider, it refuses whatever would leave a reference dangling
 // or change a fixed property, no matter who wrote the script.
+part proofs/inventory
+
 import ./fixed { Fixed }
-import ./values { Address, Id, Layout, Properties }
+import ./values { Address, Id, Layout, Properties, Value }
 
 pub data Resource { address: Address, properties: Properties<Id> }
 

@@ -65,5 +65,25 @@ pub fn text(inventory: Inventory) -> Text {
   out
 }
 
+// Returns the text to save. The format's round trip isn't proved, so this reads the text back,
+// rather than let a slip replace the only record of what exists.
+pub fn checked_text(inventory: Inventory) -> Text {
+  claim parse(result) returns saved
+    and saved.resources == inventory.resources
+    and saved.last_number == inventory.last_number
+
+  contents = text(inventory)
+  if not reads_as(contents, inventory) {
+    panic("the inventory wouldn't read back, so it wasn't saved")
+  }
+
+  contents
+}
+
+fn reads_as(contents: Str, inventory: Inventory) -> Bool {
+  saved = parse(contents) catch _ { return false }
+  saved.resources == inventory.resources and saved.last_number == inventory.last_number
+}
+
 // Identifies what an inventory holds, whatever the comments, spacing and order in its file.
 pub fn fingerprint(inventory: Inventory) -> Text { codec.hex(sha256.sha256(text(inventory))[..16]) }

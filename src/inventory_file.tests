@@ -35,6 +35,13 @@ test "new ids start after those in a file that was written by hand" {
   expect parse("server.a @server-41 \{} server.b @i-900 \{}").last_number == 41
 }
 
+test "the check before a save notices a text that's unreadable, or reads as another inventory" {
+  expect reads_as(sample, parse(sample))
+
+  (was, now) = each(("443", `"443"`), ("net-a1", "net-a2"), ("last_id 9", "last_id 8"), ("]", ""))
+  expect not reads_as(sample.replace(was, now), parse(sample))
+}
+
 test "the fingerprint depends on the contents alone" {
   original = fingerprint(parse(sample))
   shuffled = `last_id 9 server.web @server-4 { ports=[80,443] url="http://${@server-4}/"`

@@ -37,9 +37,13 @@ table Trouble | exit_code: u8 {
 data Failure { trouble: Trouble, message: Text }
 
 // Parses a file's contents, and puts its name on any mistake.
-fn parse_as<T: Owned>(name: Str, contents: [u8], parse: fn(Str) -> T fails scan.ParseError) -> T {
+fn parse_as<T: Owned, E>(
+  name: Str,
+  contents: [u8],
+  parse: fn(Str) -> T fails scan.ParseError | E,
+) -> T {
   text = contents.utf8() else fail Failure { trouble: :refused, message: "{name}: not UTF-8 text" }
-  parse(text) catch e {
+  parse(text) catch scan.ParseError(e) {
     fail Failure { trouble: :refused, message: "{name}:{e.line}:{e.column}: {e.message}" }
   }
 }
@@ -57,6 +61,11 @@ fn plan(declared: cli.File, sources: Sources) {
   // Planning changes no file.
   claim never uses files except [files.read]
 
+  // It prints nothing but the script that was rehearsed.
+  claim before io.write_stdout(printed) {
+    last compiler.compile returned text and printed == text.bytes
+  }
+
   wanted = load(declared, text => declarations.parse(text))
   inventory = load(sources.inventory, text => inventory_file.parse(text))
   list = load(sources.fixed, text => fixed.parse(text))
@@ -70,6 +79,10 @@ fn plan(declared: cli.File, sources: Sources) {
 }
 
 fn apply(source: cli.FileOrDash, sources: Sources) {
+  // It writes only by one update, which saves all or nothing.
+  claim never uses files except [files.read, io.update]
+  claim io.update.calls.size <= 1
+
   contents = io.reader_or_stdin(source.path()).read_all() catch e { fail file_failure(e) }
   steps = parse_as(source.text(), contents, text => script.parse(text))
   list = load(sources.fixed, text => fixed.parse(text))
@@ -77,14 +90,24 @@ fn apply(source: cli.FileOrDash, sources: Sources) {
   // The fingerprint is checked inside the update, so two runs can't both act on one inventory.
   var log = List<Text>()
   io.update(sources.inventory.path(), found => {
+    claim if succeeds {
+      last runner.apply_to_file(_, given, _) returned made
+        and found is some(had)
+        and given.bytes == had
+        and result == made.contents.bytes
+    }
+
     saved = found else fail io.error(sources.inventory.path(), :missing)
-    before = parse_as(sources.inventory.text(), saved, text => inventory_file.parse(text))
-    outcome = runner.apply(steps, before, list) catch e {
+    applied = parse_as(
+      sources.inventory.text(),
+      saved,
+      text => runner.apply_to_file(steps, text, list),
+    ) catch runner.Rejection(e) {
       fail Failure { trouble: :refused, message: "nothing was applied: {e}" }
     }
 
-    log = outcome.log
-    if log.is_empty() { copy saved } else { inventory_file.text(outcome.inventory).into_bytes() }
+    log = take applied.log
+    (take applied.contents).into_bytes()
   }) catch io.Error(e) {
     fail file_failure(e)
   }

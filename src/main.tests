@@ -133,6 +133,14 @@ test "apply doesn't make an inventory that's missing" with scenarios {
   })
 }
 
+test "apply reports a mistake in the inventory, and leaves it alone" with scenarios {
+  with_planned_steps(() => {
+    write_file("inventory", `x.a @a { p = @b }`)
+    expect run_command(apply_steps) == failed(1, "inventory:1:14: no resource has the id @b")
+    expect read_file("inventory") == `x.a @a { p = @b }`
+  })
+}
+
 test "whatever fails, the inventory is the old one or the new one" with scenarios {
   with_planned_steps(() => check_all_or_nothing(apply_steps, reads: [plan_site]))
 }

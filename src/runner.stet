@@ -25,10 +25,13 @@ type Run { inventory: Inventory, created: Map<Address, Id> = Map() }
 
 spec fn Run.state(self) -> State { State { resources: @inventory.resources, created: @created } }
 
-// The given inventory is left alone, so a script that's rejected partway through has no effect.
-pub fn apply(script: Script, before: Inventory, fixed: Fixed) -> Outcome {
+// The caller's inventory is left alone, so a script that's rejected partway through has no effect.
+pub fn apply(script: Script, take before: Inventory, fixed: Fixed) -> Outcome {
   claim if succeeds { script.fingerprint == inventory_file.fingerprint(before) }
   claim if succeeds { has_unique_addresses(result.inventory.resources) }
+  claim if succeeds { result.inventory.last_number >= before.last_number }
+  claim if script.steps.is_empty() { never fails :out_of_ids }
+  claim if succeeds and script.steps.is_empty() { identical(result.inventory, before) }
 
   // Every step is carried out, in order, and nothing else is done.
   claim if succeeds {
@@ -42,8 +45,10 @@ pub fn apply(script: Script, before: Inventory, fixed: Fixed) -> Outcome {
   var run = Run { inventory: before }, log = List<Text>()
   spec var states: List<State> = [run.state()]
   for at, step in script.steps {
-    invariant meaning.is_run(states, before.resources, script.steps[..at], fixed)
+    invariant meaning.is_run(states, (old before).resources, script.steps[..at], fixed)
     invariant identical(states[at], run.state()) and log.size == at
+    invariant run.inventory.last_number >= (old before).last_number
+    invariant at > 0 or identical(run.inventory, old before)
 
     line = run.perform(step, fixed) catch failure {
       problem = match failure {
@@ -61,6 +66,25 @@ pub fn apply(script: Script, before: Inventory, fixed: Fixed) -> Outcome {
 
   check_addresses(run.inventory.resources)
   Outcome { inventory: take run.inventory, log, states: proof_only(states) }
+}
+
+// What the inventory's file should now hold.
+pub data Applied { contents: Text, log: List<Text> }
+
+// A script with no steps leaves the file as it was, comments and all.
+pub fn apply_to_file(script: Script, contents: Str, fixed: Fixed) -> Applied {
+  claim if succeeds and script.steps.is_empty() { result.contents == contents }
+  claim if succeeds {
+    inventory_file.parse(contents) returns before
+      and apply(script, before, fixed) returns outcome
+      and inventory_file.parse(result.contents) returns after
+      and after.resources == outcome.inventory.resources
+      and after.last_number == outcome.inventory.last_number
+  }
+
+  outcome = apply(script, inventory_file.parse(contents), fixed)
+  if script.steps.is_empty() { return Applied { contents, log: [] } }
+  Applied { contents: inventory_file.checked_text(outcome.inventory), log: take outcome.log }
 }
 
 // An old resource and its replacement share an address, but only until the script ends.
