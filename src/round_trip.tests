@@ -1,0 +1,92 @@
+// A script or an inventory that doesn't read back stops the program, so these tests look for one.
+// They use any text and any number, and names that could be taken for something else.
+import ./compiler
+import ./declarations
+import ./fixed
+import ./inventory_file
+import ./runner
+import ./script
+import ./syntax
+import ./values { Address, Id, Item, Layout, Piece, Properties, Value }
+
+const kinds: List<Text> = ["end", "create", "unset", "true", "last_id", "id", "a", "a-", "A"]
+const names: List<Text> = ["end", "delete", "unset", "false", "last_id", "0", "-", "a-1", "a--1"]
+
+// A position in either list. It also stands for the resource that has that kind and that name.
+type Word = Int where 0 <= it < 9
+type Site = Map<Word, Map<Word, Value<Word>>> where it.size <= 4
+
+fn address_of(word: Word) -> Address { Address { kind: kinds[word], name: names[word] } }
+
+// Joins a text's pieces as a reader would, and leaves out links to what isn't in the site.
+fn tidied(item: Item<Word>, site: Site) -> Item<Word> {
+  :string(pieces) = item else return item
+  var kept = List<Piece<Word>>()
+  for piece in pieces {
+    if piece is :link(target) and not site.has(target) { continue }
+    values.add_piece(edit kept, piece)
+  }
+
+  :string(kept)
+}
+
+fn properties_of(word: Word, site: Site) -> Properties<Word> {
+  var properties = Properties<Word>()
+  for name, value in site[word] {
+    properties[names[name]] = match value {
+      :one(item) => :one(tidied(item, site))
+      :list(items) => :list(items.map(item => tidied(item, site)))
+    }
+  }
+
+  properties
+}
+
+fn layout_of(site: Site) -> Layout {
+  Map.of(site.keys(), word => {
+    (address_of(word), values.map_links(properties_of(word, site), target => address_of(target)))
+  })
+}
+
+fn as_declarations(site: Site) -> Text {
+  site.keys()
+    .map(word => {
+      properties = values.map_links(properties_of(word, site), target => "{address_of(target)}.id")
+      syntax.properties_text("{address_of(word)}", properties)
+    })
+    .join("")
+}
+
+fn as_inventory(site: Site, last_number: i8) -> Text {
+  "last_id {last_number}\n"
+    + site.keys()
+      .map(word => {
+        properties =
+          values.map_links(properties_of(word, site), target => Id { word: names[target] })
+        syntax.properties_text("{address_of(word)} @{names[word]}", properties)
+      })
+      .join("")
+}
+
+test "any site reads back, as declarations and as an inventory" (site: Site, last_number: i8) {
+  expect declarations.parse(as_declarations(site)) == layout_of(site)
+
+  inventory = inventory_file.parse(as_inventory(site, last_number))
+  expect inventory.layout() == layout_of(site)
+
+  saved = inventory_file.parse(inventory_file.text(inventory))
+  expect saved.resources == inventory.resources and saved.last_number == inventory.last_number
+}
+
+test "any site can be changed to any other, and then needs no steps" (
+  from: Site,
+  to: Site,
+  last_number: i8,
+) {
+  contents = as_inventory(from, last_number)
+  list = fixed.parse("")
+  text = compiler.compile(layout_of(to), inventory_file.parse(contents), list)
+  after = inventory_file.parse(runner.apply_to_file(script.parse(text), contents, list).contents)
+  expect after.layout() == layout_of(to)
+  expect script.parse(compiler.compile(layout_of(to), after, list)).steps.is_empty()
+}
