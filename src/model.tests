@@ -290,6 +290,18 @@ fn Cloud.text(self) -> Text {
   "last_id {@last_id}\n{blocks.join("\n")}"
 }
 
+// How the script has to begin, since a reviewer may go by these counts alone.
+fn summary(world: World, cloud: Cloud, ids: [Text]) -> Text {
+  existing = world.nodes().filter(node => cloud.things.has(cloud.id_of(node)))
+  kept = existing.filter(node => cloud.things.has(ids[node]))
+  added = world.nodes().size - existing.size
+  changed = kept.count(node => cloud.things[ids[node]] != world.thing(node, ids))
+  replaced = existing.size - kept.size
+  removed = cloud.things.size - existing.size
+  if added + changed + replaced + removed == 0 { return "# No steps" }
+  "# {added} to add, {changed} to change in place, {replaced} to replace and {removed} to remove"
+}
+
 fn check_change(world: World, edit cloud: Cloud) {
   wanted = declarations.parse(world.source())
   list = fixed.parse(world.fixed_list().join("\n"))
@@ -300,7 +312,10 @@ fn check_change(world: World, edit cloud: Cloud) {
     return
   }
 
-  planned = script.parse(compiler.compile(wanted, before, list))
+  text = compiler.compile(wanted, before, list)
+  expect text.starts_with(summary(world, cloud, survivors))
+
+  planned = script.parse(text)
   cloud.run(planned.steps, world)
 
   // Exactly the resources that could survive did, and everything is as declared.
