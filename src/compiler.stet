@@ -1,12 +1,12 @@
 // Compiles declarations to the text of a script, which is rehearsed before anyone sees it.
 import ./fixed { Fixed }
 import ./inventory { Inventory, describes, descriptions_agree, has_unique_addresses }
+import ./inventory_file
 import ./planner { Planned }
 import ./review
 import ./runner
 import ./script { Script }
 import ./values { Layout }
-import ./inventory_file
 
 pub fn compile(wanted: Layout, inventory: Inventory, fixed: Fixed) -> Text {
   proved require values.is_closed(wanted), has_unique_addresses(inventory.resources)

@@ -50,10 +50,6 @@ fn resolve_all(declared: Declared, source: Scanner) -> Resolved {
 
   var resolved = Resolved()
   for slot in resolution_order(declared, source) {
-    invariant every address: Address {
-      if is_linked(resolved, address) { declared.has(address) }
-    }
-
     resolved[slot] = resolve(declared[slot.address][slot.property], resolved, source)
   }
 
@@ -122,10 +118,6 @@ fn resolution_order(declared: Declared, source: Scanner) -> List<Slot> {
 
   var slots = List<Slot>(), copies = List<(Slot, Slot)>()
   for address, properties in declared {
-    invariant every done, checked in declared {
-      _rest.has(done) or every _, value in checked { names_only_declared(value, declared) }
-    }
-
     for property, value in properties {
       invariant every done, checked in properties {
         _rest.has(done) or names_only_declared(checked, declared)

@@ -61,7 +61,7 @@ fn plan(declared: cli.File, sources: Sources) {
   // Planning changes no file.
   claim never uses files except [files.read]
 
-  // It prints nothing but the script that was rehearsed.
+  // The script that's printed is the one that was rehearsed.
   claim before io.write_stdout(printed) {
     last compiler.compile returned text and printed == text.bytes
   }
@@ -90,6 +90,7 @@ fn apply(source: cli.FileOrDash, sources: Sources) {
   // The fingerprint is checked inside the update, so two runs can't both act on one inventory.
   var log = List<Text>()
   io.update(sources.inventory.path(), found => {
+    // What's saved is what a script made of the file as it is now.
     claim if succeeds {
       last runner.apply_to_file(_, given, _) returned made
         and found is some(had)

@@ -76,10 +76,8 @@ fn edges_of(addresses: [Address], needs: [Need]) -> List<Edge> {
   }
 
   positions = Set.of(addresses)
-  prove every i, address in addresses { positions.position(address) == i }
   var edges = List<Edge>()
   for at, need in needs {
-    invariant are_among(edges, addresses.size)
     invariant every i, holder in addresses {
       every j, target in addresses {
         has_firm_edge(edges, i, j) == firmly_needs(needs[..at], holder, target)
@@ -115,6 +113,7 @@ spec fn is_stuck(is_placed: [Bool], edges: [Edge]) -> Bool {
   }
 }
 
+// The flagged nodes are each placed once, and none firmly needs itself or a later one.
 spec fn is_valid(placed: [Int], is_placed: [Bool], edges: [Edge]) -> Bool {
   placed.all_distinct(node => node)
     and (every node in placed { 0 <= node < is_placed.size and is_placed[node] })
@@ -144,7 +143,6 @@ fn schedule(count: Size, edges: [Edge]) -> Schedule {
   var unmet = List.filled(count, 0), firm_unmet = List.filled(count, 0)
   var waiting = List.filled(count, List<Edge>())
   for at, edge in edges {
-    invariant firm_unmet.size == count and waiting.size == count
     invariant every node in 0..count {
       firm_unmet[node] == edges[..at].count(each => each.is_firm and each.holder == node)
     }
@@ -173,19 +171,18 @@ fn schedule(count: Size, edges: [Edge]) -> Schedule {
   }
 
   while dequeue(edit queue) is some(node) {
-    invariant is_placed.size == count
-      and firm_unmet.size == count
-      and is_valid(placed, is_placed, edges)
+    // What's placed is in a good order, and `firm_unmet` counts the firm needs for what isn't.
+    invariant is_placed.size == count and is_valid(placed, is_placed, edges)
     invariant every other in 0..count { firm_unmet[other] == blockers(edges, other, is_placed) }
     invariant is_ready(queue, firm_unmet, is_placed)
 
     if is_placed[node] { continue }
     spec was_placed = is_placed
+
+    // None of these waits for anything, so none firmly needs this node.
     prove every other in placed + [node] { blockers(edges, other, was_placed) == 0 }
-    prove every other in placed + [node] { not has_firm_edge(edges, other, node) }
     is_placed[node] = true
     placed.push(node)
-    prove is_valid(placed, is_placed, edges)
     prove every other in 0..count {
       firm_unmet[other] == blockers(edges, other, is_placed) + firm_count(waiting[node], other)
     } by {
@@ -281,7 +278,6 @@ fn find_ring(start: Int, is_placed: [Bool], edges: [Edge]) -> List<Int> {
 
   var path = List<Int>(), positions = Map<Int, Int>(), node = start
   loop {
-    invariant 0 <= node < is_placed.size and every seen in path { 0 <= seen < is_placed.size }
     invariant every seen, at in positions { path.get(at) == seen }
     invariant every at in 1..path.size { has_firm_edge(edges, path[at - 1], path[at]) }
     invariant path.is_empty() or has_firm_edge(edges, path[path.size - 1], node)

@@ -110,8 +110,6 @@ pub fn plan(wanted: Layout, current: Layout, ids: Map<Address, Id>, fixed: Fixed
   creates = planner.creates()
   updates = planner.updates()
   deletes = planner.deletes()
-  proof after_creates(planner, creates, updates)
-  proof after_creates(planner, creates + updates, deletes)
   proof after_updates(planner, creates, updates, deletes)
   creates + updates + deletes
 }
@@ -177,9 +175,7 @@ fn Planner.creates(self) -> List<Planned> {
     }
 
     invariant creates_before_using(creates) and @can_follow_creates(completions)
-    invariant @spares_kept(completions) and has_no_delete(completions)
     invariant @writes_only_kept(creates) and @writes_only_kept(completions)
-    invariant updates_nothing_fixed(completions, @fixed)
 
     (properties, later) = @split(address, unborn)
     unborn.swap_remove(address)
@@ -241,7 +237,6 @@ fn Planner.updates(self) -> List<Planned> {
   for address, _ in @wanted {
     invariant @spares_kept(updates) and @can_follow_creates(updates)
     invariant @writes_only_kept(updates) and has_no_delete(updates)
-    invariant updates_nothing_fixed(updates, @fixed)
     invariant every holder: Address, name: Text {
       if not _rest.has(holder) and @is_kept(holder) and @holds_doomed(holder, name) {
         is_released(updates, updates.size, @ids.get(holder), name)
@@ -385,14 +380,7 @@ fn needs_of(holders: [Address], layout: Layout, fixed: Fixed) -> List<Need> {
   }
 
   var needs = List<Need>()
-  for at, holder in holders {
-    invariant every done: Address, target: Address {
-      firmly_needs(needs, done, target)
-        == (holders[..at].has(done) and holds_firmly(layout, fixed, done, target))
-    }
-
-    needs.append(needs_of_one(holder, layout, fixed))
-  }
+  for holder in holders { needs.append(needs_of_one(holder, layout, fixed)) }
 
   needs
 }

@@ -18,7 +18,8 @@ pub type Rejection =
   | bad_step(number: Int, message: Text)
   | shared_address(Address)
 
-// The log has a line for each step, with its real id.
+// The log has a line for each step, with its real id. `states` has the start, and what each step
+// left.
 pub data Outcome { inventory: Inventory, log: List<Text>, states: ProofOnly<List<State>> }
 
 type Run { inventory: Inventory, created: Map<Address, Id> = Map() }
@@ -45,10 +46,10 @@ pub fn apply(script: Script, take before: Inventory, fixed: Fixed) -> Outcome {
   var run = Run { inventory: before }, log = List<Text>()
   spec var states: List<State> = [run.state()]
   for at, step in script.steps {
+    // The steps so far have been carried out, and the run is where they left it.
     invariant meaning.is_run(states, (old before).resources, script.steps[..at], fixed)
     invariant identical(states[at], run.state()) and log.size == at
     invariant run.inventory.last_number >= (old before).last_number
-    invariant at > 0 or identical(run.inventory, old before)
 
     line = run.perform(step, fixed) catch failure {
       problem = match failure {

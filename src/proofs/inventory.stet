@@ -53,21 +53,4 @@ proof fn namings_agree(
 ) {
   require are_named(properties, first, resources), are_named(properties, second, resources)
   claim first == second
-
-  unfold are_named(properties, first, resources)
-  unfold are_named(properties, second, resources)
-  prove every name, value in properties { first[name] == second[name] } by {
-    values_agree(value, first[name], second[name], resources)
-  }
-}
-
-proof fn values_agree(
-  value: Value<Id>,
-  first: Value<Address>,
-  second: Value<Address>,
-  resources: Resources,
-) {
-  require value.is_like(first, (id, address) => is_at(resources, id, address))
-  require value.is_like(second, (id, address) => is_at(resources, id, address))
-  claim first == second
 }

@@ -105,16 +105,6 @@ spec fn Planner.are_detaches(self, steps: [Planned], order: [Address]) -> Bool {
   }
 }
 
-proof fn releases_add_up(first: [Planned], rest: [Planned]) {
-  claim every at in 0..=rest.size {
-    every id: Id?, name: Text {
-      if is_released(first, first.size, id, name) or is_released(rest, at, id, name) {
-        is_released(first + rest, first.size + at, id, name)
-      }
-    }
-  }
-}
-
 proof fn after_detaches(
   planner: Planner,
   order: [Address],
@@ -125,10 +115,6 @@ proof fn after_detaches(
   require planner.are_detaches(detaches, order), has_no_delete(detaches)
   require planner.are_deletes(deletes, order)
   claim planner.deletes_all(detaches + deletes)
-
-  prove every at, planned in deletes { (detaches + deletes)[detaches.size + at] == planned }
-
-  releases_add_up(detaches, deletes)
 }
 
 proof fn after_updates(
@@ -143,7 +129,4 @@ proof fn after_updates(
   claim every address: Address {
     is_deleted(creates + updates + deletes, address) == planner.is_doomed(address)
   }
-
-  releases_add_up(creates, updates)
-  releases_add_up(creates + updates, deletes)
 }
