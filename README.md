@@ -78,21 +78,52 @@ script, and `apply` will still refuse a step that breaks a reference or changes 
 
 ## How sure it is
 
-**Proved**
+The proofs are about runs that don't panic. They start from what the files were read as, since the
+readers' grammar is only tested.
+
+**Proved of every plan** (src/planner.stet, in the terms of src/plan_rules.stet)
+- A resource is deleted only after every other one that referred to it has been deleted, or has had
+  that property set or unset. No step puts a deleted resource's id in a property.
+- A placeholder is used only after its create, and no update sets or unsets a fixed property.
+- A resource is replaced only if a fixed property changes, or holds the id of a resource whose own
+  replacement is forced. Every such resource is replaced.
+- It creates exactly the resources that are new or replaced, and deletes exactly those that are
+  replaced or no longer declared. If the inventory is as declared, it has no steps.
+- The planner gives up only at a real cycle of fixed properties, whose members all have to be created
+  or all deleted.
+- The planner's view of the inventory has just the inventory's resources, properties and ids.
+
+That the steps set the declared values, and that none is repeated, isn't proved of the planner. The
+rehearsal below checks it.
+
+**Proved of applying any script,** even an edited one (src/runner.stet, in the terms of src/meaning.stet)
+- It runs only if it has the inventory's fingerprint.
+- If it's accepted, every step was carried out in order, each placeholder became the id that its create
+  gave out, no other resource or property changed, and no two resources are left with one address.
 - The inventory never holds a reference to a resource that doesn't exist, even between steps. It
   allows a delete exactly when the resource exists and no other refers to it.
-- The inventory never lets an update change, add or remove a fixed property.
-- The planner deletes or recreates a resource that's still declared only if a fixed property changes,
-  or holds the id of a resource whose own replacement is forced. It finds every such resource.
-- If the inventory's properties are the declared ones, the planner gives no steps.
-- `apply` runs a script only if it has the inventory's fingerprint, and `plan` writes to no file.
+- An update never changes, adds or removes a fixed property.
+- A new id isn't in use, and its number is above `last_id`, which never falls.
+- `apply` writes only by one update of a file, and `plan` writes to no file.
 
-**Checked on every run.** Before `plan` prints a script, it reads that text back, applies it to a copy
-of the inventory and compares the result with the declarations. It prints nothing if that fails.
+**Checked on every run.** A check that fails is a bug, and stops the program with exit code 101.
+- Before `plan` prints a script, it reads that text back and compares its steps with the planned ones.
+  Then it rehearses it on a copy of the inventory, and compares the result with the declarations.
+- Before `apply` saves the inventory, it reads that text back and compares it with what it should hold.
+
+**Proved from those checks** (`planning_again_gives_no_steps` in src/compiler.stet). If `plan` prints a
+script, and `apply` runs it on the same inventory file and fixed list, then the saved text reads as
+what was declared, and planning again gives no steps. So a slip in a file's format can stop a run, but
+can't break this rule.
 
 **Only tested**
-- Reading and writing the files, following references, the fingerprint and the script's comments.
-- That the planner finds a working order whenever there is one, and that planning again after an
-  `apply` gives no steps. Random histories of edits are compared with a plain model.
-- That `apply` saves everything or nothing despite a crash, a power cut or another run beside it.
+- That those checks never fail, and that `apply` accepts a valid script that was edited by hand. Random
+  histories of edits, with two kinds of resource and every form of value, are compared with a plain
+  model. Generated sites with awkward names and texts go through all three formats.
+- What the files' syntax means, the values that references come to, and that the fingerprint tells
+  inventories apart.
+- The script's summary, comments and warnings, and the log that `apply` prints.
+- That a property is put off, or unset early, only if it's part of a cycle.
+- That the commands use the files that they're given, and that `apply` saves everything or nothing
+  despite a crash, a power cut or another run beside it.
 - Size: a chain of 30,000 servers is built, replaced and removed in a few seconds.
