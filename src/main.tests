@@ -48,6 +48,14 @@ test "a mistake names its file, line and column" with scenarios {
   })
 }
 
+test "a fixed list whose lines end in CR isn't taken for one long comment" with scenarios {
+  with_example(() => {
+    write_file("fixed", fixed_list.replace("\n", "\r"))
+    expect run_command(plan_site)
+      == failed(1, `fixed:1:49: the character \u{d} is only allowed as an escape in a text`)
+  })
+}
+
 test "a change that no order of steps can make is refused" with scenarios {
   with_example(() => {
     write_file("site", `server.a { subnet = subnet.b.id } subnet.b { network = server.a.id }`)
