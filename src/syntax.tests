@@ -61,3 +61,24 @@ test "a mistake is reported where it is" {
   expect mistake(each(`{ a = "\q" }`, `{ a = "\u{d800}" }`))
     == `1:9: expected n, t, ", \, $ or u{hex} after the backslash`
 }
+
+// Unicode's control characters, its other line breaks, and the marks that change a line's
+// direction.
+fn can_disguise_a_line(code: Int) -> Bool {
+  code is 0..=8 | 0xb..=0x1f | 0x7f..=0x9f | 0x61c | 0x200e | 0x200f | 0x2028..=0x202e
+    | 0x2066..=0x2069
+}
+
+test "no comment can make a file read differently from how it looks" {
+  for code in 0..0x3000 {
+    char = Char.of(u32(code)) else panic("these are all characters")
+    if char == '\n' { continue }
+
+    text = "\{ # note{char}a = 1\n b = 2 }"
+    if can_disguise_a_line(code) {
+      expect parse(text) fails scan.ParseError { line: 1, column: 9, .. }
+    } else {
+      expect parse(text).keys() == ["b"]
+    }
+  }
+}
