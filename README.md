@@ -48,7 +48,9 @@ output was lost.
 
 ## The files
 
-In all of them, `#` begins a comment.
+In all of them, `#` begins a comment, and lines end in LF or CR LF. So that a file reads as it looks,
+other line breaks, control characters (but for tab) and marks that change the direction of text are
+refused, even in a comment. In a text, write them as escapes.
 
 **Declarations** are blocks named `kind.name`, in any order. Any kind and any property will do.
 

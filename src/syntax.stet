@@ -6,8 +6,23 @@ const name_bytes = ascii_set_where(c => c is 'a'..='z' | 'A'..='Z' | '0'..='9' |
 const path_bytes = ascii_set_where(c => c is 'a'..='z' | 'A'..='Z' | '0'..='9' | '_' | '-' | '.')
 const special_in_text = ascii_set("\"\\$\n")
 
+// Refuses a text that wouldn't read as it looks. After a lone CR, for instance, an editor shows a
+// new line, though a comment goes on.
 pub fn start(text: Str) -> Scanner {
-  scan.new(text.trim_prefix("\u{feff}"), scan.Comments { line: "#" })
+  input = scan.new(text.trim_prefix("\u{feff}"), scan.Comments { line: "#" })
+  var at = 0
+  for char in input.text.chars {
+    if char.is_unsafe_to_print()
+        and char is not '\t' | '\n'
+        and not input.text[at..].starts_with("\r\n") {
+      message = "the character {hex_escape(char)} is only allowed as an escape in a text"
+      fail input.error_at(at, message)
+    }
+
+    at += char.utf8_size()
+  }
+
+  input
 }
 
 // Skips spaces and comments, and returns the offset of what follows, for use in an error.
@@ -170,6 +185,8 @@ pub fn read_properties<L: Owned + Equal>(
   read_block(edit input, (edit rest) => read_value(edit rest, read_link))
 }
 
+fn hex_escape(char: Char) -> Text { "\\u\{{Int(char).hex(1)}}" }
+
 // Escapes whatever could end the text, pass for a link, or mislead a reviewer's terminal.
 fn escaped(text: Str) -> Text {
   var out = ""
@@ -178,7 +195,7 @@ fn escaped(text: Str) -> Text {
       '\n' => out.add(`\n`)
       '\t' => out.add(`\t`)
       '"' | '\\' => out.add("\\{char}")
-      _ if char.is_unsafe_to_print() => out.add("\\u\{{Int(char).hex(1)}}")
+      _ if char.is_unsafe_to_print() => out.add(hex_escape(char))
       else => out.push_char(char)
     }
   }
