@@ -70,3 +70,14 @@ test "a script for another inventory is refused" {
   other = Script { fingerprint: inventory_file.fingerprint(inventory_file.parse("")), steps: [] }
   expect apply(other, inventory_file.parse(start), fixed.parse("")) fails :stale
 }
+
+fn applied_to_file(steps: Str, contents: Str) -> Applied {
+  fingerprint = inventory_file.fingerprint(inventory_file.parse(contents))
+  apply_to_file(script.parse("for inventory {fingerprint} {steps} end"), contents, fixed.parse(""))
+}
+
+test "a deleted resource's id isn't given to one of another kind" {
+  emptied = applied_to_file("delete db.main @server-1", `db.main @server-1 {}`)
+  expect applied_to_file(`create server.web {}`, emptied.contents).log
+    == ["created server.web @server-2"]
+}
