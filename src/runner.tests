@@ -81,3 +81,18 @@ test "a deleted resource's id isn't given to one of another kind" {
   expect applied_to_file(`create server.web {}`, emptied.contents).log
     == ["created server.web @server-2"]
 }
+
+test "no id that's been in an inventory is given out again" {
+  kinds: List<Text> = ["a", "a-", "a-1"]
+  first = "@{kinds[each(0..3)]}-{each(-1..3)}"
+  var contents = "{each("", "last_id -2", "last_id 1")} a.x {first} \{}"
+  var latest = "a.x {first}", seen = Set.of([first])
+  for _ in 0..3 {
+    address = "{kinds[each(0..3)]}.x"
+    made = applied_to_file("delete {latest} create {address} \{}", contents)
+    id = made.log[1].trim_prefix("created {address} ")
+    expect seen.add(id)
+    latest = "{address} {id}"
+    contents = made.contents
+  }
+}
