@@ -25,7 +25,8 @@
 - A resource's reference to itself doesn't keep it from being deleted.
 - If several fixed properties force a replacement, the script names one, and shows every old value.
 - The fixed list may name kinds and properties that nothing uses, so a misspelled entry isn't noticed.
-- A new id is the kind and a number above the inventory's `last_id`, so none is given out twice.
+- A new id is the kind and a number above 0, the inventory's `last_id` and the number that ends any
+  id in it, so none is given out twice.
 - A missing inventory is an error and not an empty one, so a mistyped path can't recreate everything.
 - A script has to finish with `end`, so one that was cut short is refused.
 - Comments, spacing and order in the inventory's file don't make a script stale. A script with no

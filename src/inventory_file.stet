@@ -16,7 +16,11 @@ pub fn parse(text: Str) -> Inventory {
 
   var input = syntax.start(text), resources = Map<Id, Resource>(), addresses = Set<Address>()
   var first_mentions = Map<Id, Size>(), last_number = 0
-  if syntax.eat_keyword(edit input, "last_id") { last_number = syntax.read_number(edit input) }
+
+  // An id's number is never negative, since its sign would pass for the end of the kind.
+  if syntax.eat_keyword(edit input, "last_id") {
+    last_number = max(syntax.read_number(edit input), 0)
+  }
 
   while input.skip_to_token() is not none {
     invariant has_unique_addresses(resources)
@@ -35,10 +39,8 @@ pub fn parse(text: Str) -> Inventory {
       target
     })
 
-    // A file that was written by hand may have ids like ours, and no last_id.
-    if id.word.strip_prefix("{address.kind}-")?.to_int() is some(number) {
-      last_number = max(last_number, number)
-    }
+    // A file that was written by hand may have ids like ours, of any kind, and no last_id.
+    if id.word.cut_last('-').1?.to_int() is some(number) { last_number = max(last_number, number) }
 
     resources[id] = Resource { address, properties }
   }
