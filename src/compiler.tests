@@ -111,3 +111,22 @@ test "reading back notices a script that's unreadable, or isn't the plan" {
   steps = each("create", "", `create x.a { p = "1" }`, `create x.a { p = 1 } delete x.a @a`)
   expect read_back("for inventory 0 {steps} end", plan) is none
 }
+
+// Applies each version of the declarations in turn, from nothing, and returns the last one's log.
+fn last_log(versions: [Text]) -> List<Text> {
+  var applied = runner.Applied { contents: "", log: [] }
+  for declared in versions {
+    before = inventory_file.parse(applied.contents)
+    text = compile(declarations.parse(declared), before, fixed.parse(list))
+    applied = runner.apply_to_file(script.parse(text), applied.contents, fixed.parse(list))
+  }
+
+  applied.log
+}
+
+test "a resource that's referred to by a property, and not by its id, outlasts its referrer" {
+  site = `network.main { cidr = "a" } subnet.web { network = network.main.cidr }`
+  next = each("", site.replace(`"a"`, `"b"`))
+  expect last_log([site, next]).last_items(2)
+    == ["deleted subnet.web @subnet-2", "deleted network.main @network-1"]
+}
