@@ -61,6 +61,11 @@ fn layout_of(declared: Declared, resolved: Resolved) -> Layout {
   claim every address: Address { result.has(address) == declared.has(address) }
   claim links_are_from(result, resolved)
 
+  // No reference is lost, which would let its target be deleted first.
+  claim every holder, properties in declared {
+    keeps_references(holder, properties, result[holder])
+  }
+
   var layout = Layout()
   order = reading_order(declared)
   for at, address in order {
@@ -80,6 +85,27 @@ fn layout_of(declared: Declared, resolved: Resolved) -> Layout {
   }
 
   layout
+}
+
+// The holder has the id of every other resource that its declaration names.
+spec fn keeps_references(
+  holder: Address,
+  written: Properties<Reference>,
+  kept: Properties<Address>,
+) -> Bool {
+  every target: Address {
+    if target != holder and is_named(written, target) {
+      any _, value in kept { value.mentions(target) }
+    }
+  }
+}
+
+spec fn is_named(written: Properties<Reference>, target: Address) -> Bool {
+  any _, value in written {
+    any reference: Reference {
+      value.mentions(reference) and reference.target.address == target
+    }
+  }
 }
 
 spec fn links_are_from(layout: Layout, resolved: Resolved) -> Bool {
