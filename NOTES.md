@@ -4,8 +4,9 @@
 - **Does a replacement create first, or delete first?** SPEC.md doesn't say. It creates first, since
   that lets a resource that can be repointed survive the replacement of what it refers to. The old
   and the new exist together for a while, which a real cloud may refuse if they share a unique name.
-- **Does copying a property count as referring to a resource?** Here it doesn't. Only holding a
-  resource's id does, since that's all that an inventory can show.
+- **Does copying a property count as referring to a resource?** Here it does, since SPEC.md has
+  "references, including identifiers". The price is the `copies_from` property in scripts and the
+  inventory. Without it, a network could be deleted before a server that refers to it by name.
 
 ## Rules that must always hold
 1. Nothing is deleted while another resource still refers to it.
@@ -22,6 +23,10 @@
 - `80` and `"80"` are different values, and a list's order matters. The order of properties doesn't.
 - A text that's nothing but `${…}` is the value that it names, even if that's a number or a list.
 - A list that's named inside another list is spliced in. A list can't go inside a longer text.
+- A copy refers to the resource that it names, and not to one which that copied from in turn.
+- In a cycle, `copies_from` may be put off or unset early, like any property that isn't fixed. The copied
+  value itself is there from the create to the delete.
+- A resource counts as changed in place even if only its `copies_from` changes.
 - A resource's reference to itself doesn't keep it from being deleted.
 - If several fixed properties force a replacement, the script names one, and shows every old value.
 - The fixed list may name kinds and properties that nothing uses, so a misspelled entry isn't noticed.

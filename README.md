@@ -57,7 +57,7 @@ refused, even in a comment. In a text, write them as escapes.
 ```
 server.web {
   subnet = subnet.apps.id             # a reference: that resource's id
-  name = "${network.main.name}-web"   # a copy of another property, here inside a text
+  name = "${network.main.name}-web"   # a reference that copies a property, here inside a text
   ports = [80, 443]
   public = true
 }
@@ -65,6 +65,11 @@ server.web {
 
 A value is a text, a whole number, `true`, `false`, or a list of those. A text's escapes are `\n`,
 `\t`, `\"`, `\\`, `\$` and `\u{e9}`. Every resource gets an `id` when it's created.
+
+A copied value doesn't show where it came from. So if a resource copies from others whose ids it doesn't
+hold, the plan gives it a property such as `copies_from = [@network-1]`, which keeps them from being
+deleted before it. You can't declare that property, or list it as fixed. An inventory that lacks it gets
+it by an update in the next plan, and until then, deletes aren't ordered by those copies.
 
 **The fixed list** names the properties that can't be changed in place, such as `server.image`.
 
@@ -82,6 +87,9 @@ script, and `apply` will still refuse a step that breaks a reference or changes 
 
 The proofs are about runs that don't panic. They start from what the files were read as, since the
 readers' grammar is only tested.
+
+**Proved of the declarations** (src/declarations.stet)
+- Each resource is given the id of every other one that it names, in a value or in `copies_from`.
 
 **Proved of every plan** (src/planner.stet, in the terms of src/plan_rules.stet)
 - A resource is deleted only after every other one that referred to it has been deleted, or has had

@@ -8,7 +8,7 @@ import graph
 import scan { Scanner }
 import ./ordering { Need }
 import ./syntax
-import ./values { Address, Item, Layout, Piece, Properties, Value, has_link }
+import ./values { Address, Item, Layout, Piece, Properties, Value, copies_from, has_link, links_to }
 
 // One property of one resource, such as network.main.name.
 data Slot { address: Address, property: Text }
@@ -59,7 +59,7 @@ fn resolve_all(declared: Declared, source: Scanner) -> Resolved {
 fn layout_of(declared: Declared, resolved: Resolved) -> Layout {
   // No resource is lost, which would have it deleted.
   claim every address: Address { result.has(address) == declared.has(address) }
-  claim links_are_from(result, resolved)
+  claim links_are_from(result, declared, resolved)
 
   // No reference is lost, which would let its target be deleted first.
   claim every holder, properties in declared {
@@ -70,21 +70,61 @@ fn layout_of(declared: Declared, resolved: Resolved) -> Layout {
   order = reading_order(declared)
   for at, address in order {
     invariant every done: Address { layout.has(done) == order[..at].has(done) }
-    invariant links_are_from(layout, resolved)
+    invariant links_are_from(layout, declared, resolved)
+    invariant every holder, kept in layout { keeps_references(holder, declared[holder], kept) }
 
-    var properties = Properties<Address>()
-    for property, _ in declared[address] {
-      invariant every done, value in properties {
-        resolved.get(Slot { address, property: done }) == value
-      }
-
-      properties[property] = resolved[Slot { address, property }]
-    }
-
-    layout[address] = properties
+    layout[address] = properties_of(address, declared[address], resolved)
   }
 
   layout
+}
+
+fn properties_of(
+  address: Address,
+  written: Properties<Reference>,
+  resolved: Resolved,
+) -> Properties<Address> {
+  require not written.has(copies_from)
+  claim keeps_references(address, written, result)
+  claim every target: Address {
+    if links_to(result, target) { is_linked(resolved, target) or is_named(written, target) }
+  }
+
+  var properties = Properties<Address>()
+  for property, _ in written {
+    invariant every done, value in properties {
+      written.has(done) and resolved.get(Slot { address, property: done }) == value
+    }
+
+    properties[property] = resolved[Slot { address, property }]
+  }
+
+  sources = unlinked_sources(address, written, properties)
+  if not sources.is_empty() { properties[copies_from] = list_of_ids(sources) }
+  properties
+}
+
+// Returns the other resources that a declaration names, but whose ids aren't in its values. They're
+// sorted, so that the order of the properties doesn't matter.
+fn unlinked_sources(
+  address: Address,
+  written: Properties<Reference>,
+  properties: Properties<Address>,
+) -> List<Address> {
+  claim every target: Address {
+    result.has(target)
+      == (target != address and is_named(written, target) and not links_to(properties, target))
+  }
+
+  named = Set.of(values.links_in(written).map(reference => reference.target.address))
+  linked = Set.of(values.links_in(properties))
+  named.keys().filter(target => target != address and not linked.has(target)).sorted()
+}
+
+fn list_of_ids(addresses: [Address]) -> Value<Address> {
+  claim every target: Address { result.mentions(target) == addresses.has(target) }
+
+  :list(addresses.map(address => Item.string([:link(address)])))
 }
 
 // The holder has the id of every other resource that its declaration names.
@@ -94,23 +134,21 @@ spec fn keeps_references(
   kept: Properties<Address>,
 ) -> Bool {
   every target: Address {
-    if target != holder and is_named(written, target) {
-      any _, value in kept { value.mentions(target) }
-    }
+    if target != holder and is_named(written, target) { links_to(kept, target) }
   }
 }
 
 spec fn is_named(written: Properties<Reference>, target: Address) -> Bool {
-  any _, value in written {
-    any reference: Reference {
-      value.mentions(reference) and reference.target.address == target
-    }
+  any reference: Reference {
+    links_to(written, reference) and reference.target.address == target
   }
 }
 
-spec fn links_are_from(layout: Layout, resolved: Resolved) -> Bool {
+spec fn links_are_from(layout: Layout, declared: Declared, resolved: Resolved) -> Bool {
   every holder: Address, name: Text, target: Address {
-    if values.holds(layout, holder, name, target) { is_linked(resolved, target) }
+    if values.holds(layout, holder, name, target) {
+      is_linked(resolved, target) or is_named(declared[holder], target)
+    }
   }
 }
 
@@ -121,6 +159,9 @@ fn read_declarations(edit input: Scanner) -> Declared {
     address = syntax.read_address(edit input)
     if declared.has(address) { fail input.error_at(start, "{address} is declared twice") }
     declared[address] = syntax.read_properties(edit input, (edit rest) => read_reference(edit rest))
+    if declared[address].has(copies_from) {
+      fail input.error_at(start, "{copies_from} can't be set: it's worked out from the references")
+    }
   }
 
   declared
@@ -172,7 +213,7 @@ fn resolution_order(declared: Declared, source: Scanner) -> List<Slot> {
   }
 }
 
-// A copied value leaves no link behind, so this is the last chance to put its source first.
+// Updates are made in this order, so a property is changed before its copies are.
 fn reading_order(declared: Declared) -> List<Address> {
   claim every address: Address { result.has(address) == declared.has(address) }
 

@@ -9,6 +9,13 @@ fn resolved_value(value: Str) -> Text {
   syntax.value_text(layout[Address { kind: "x", name: "a" }]["value"])
 }
 
+// Returns a line for each resource.
+fn resolved_properties(text: Str) -> List<Text> {
+  parse(text).map((_, properties) => {
+    properties.map((name, value) => "{name}={syntax.value_text(value)}").join(" ")
+  })
+}
+
 fn mistake(text: Str) -> Text {
   _ = parse(text) catch e { return "{e.line}:{e.column}: {e.message}" }
   "no mistake"
@@ -30,8 +37,15 @@ test "an id stays a link, however it's reached" {
 }
 
 test "resources may copy from each other if no property depends on itself" {
-  expect parse("x.a \{ p = 1  q = x.b.p } x.b \{ p = 2  q = x.a.p }")
-    == parse("x.a \{ p = 1  q = 2 } x.b \{ p = 2  q = 1 }")
+  expect resolved_properties(`x.a { p = 1  q = x.b.p } x.b { p = 2  q = x.a.p }`)
+    == ["p=1 q=2 copies_from=[x.b]", "p=2 q=1 copies_from=[x.a]"]
+}
+
+test "each source of a copy is recorded once, unless its id is held or it's the resource itself" {
+  sources = `x.d { p = 4 } x.c { p = 3 } x.b { p = 2 }`
+  holder = `x.a { p = [x.d.p, x.c.p, x.b.p, x.d.p]  q = x.c.id  r = x.a.q }`
+  expect resolved_properties(sources + holder)[3]
+    == "p=[4, 3, 2, 4] q=x.c r=x.c copies_from=[x.b, x.d]"
 }
 
 test "a resource comes after one that it copies from" {
@@ -51,5 +65,7 @@ test "a mistake is reported where it is" {
   expect mistake(`x.a { p = x.a.p }`) == "1:11: a property depends on itself: x.a.p -> x.a.p"
   expect mistake(`x.a { p = [x.b.id, x.b.q] } x.b { q = x.a.p }`)
     == "1:20: a property depends on itself: x.a.p -> x.b.q -> x.a.p"
+  expect mistake(`x.a { copies_from = [] }`)
+    == "1:1: copies_from can't be set: it's worked out from the references"
   expect mistake(`server web {}`) == "1:1: expected a resource, as in server.web"
 }

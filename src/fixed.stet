@@ -1,14 +1,16 @@
 // The list of properties that can't be changed in place, written as in server.image.
 import scan
 import ./syntax
-import ./values { Properties }
+import ./values { Properties, copies_from }
 
 pub data Fixed { by_kind: Map<Text, Set<Text>> }
 
 pub fn parse(text: Str) -> Fixed {
   var input = syntax.start(text), by_kind = Map<Text, Set<Text>>()
   while input.skip_to_token() is not none {
+    start = input.offset()
     entry = syntax.read_address(edit input, "a kind and a property, as in server.image")
+    if entry.name == copies_from { fail input.error_at(start, "{copies_from} can't be fixed") }
     by_kind.get_or_insert(entry.kind, Set()).add(entry.name)
   }
 
@@ -53,4 +55,8 @@ test "an entry that could never match is refused" {
   expect parse(
     each("image", "server image", "server.web.image", "server.*")
   ) fails scan.ParseError { line: 1, .. }
+}
+
+test "the record of copies can't force a replacement" {
+  expect parse("server.copies_from") fails scan.ParseError { line: 1, column: 1, .. }
 }

@@ -3,7 +3,7 @@
 part proofs/inventory
 
 import ./fixed { Fixed }
-import ./values { Address, Id, Layout, Properties, Value }
+import ./values { Address, Id, Layout, Properties, links_in, links_to }
 
 pub data Resource { address: Address, properties: Properties<Id> }
 
@@ -28,24 +28,12 @@ pub type Inventory {
   }
   claim every method { @last_number >= old @last_number }
 
-pub spec fn holds_id(properties: Properties<Id>, target: Id) -> Bool {
-  any _, value in properties { value.mentions(target) }
-}
-
 pub spec fn refers(resources: Resources, source: Id, target: Id) -> Bool {
-  resources.has(source) and holds_id(resources[source].properties, target)
+  resources.has(source) and links_to(resources[source].properties, target)
 }
 
 spec fn is_listed(referrers: Referrers, source: Id, target: Id) -> Bool {
   referrers.has(target) and referrers[target].has(source)
-}
-
-fn ids_in(properties: Properties<Id>) -> List<Id> {
-  claim every target: Id { result.has(target) == holds_id(properties, target) }
-
-  var ids = List<Id>()
-  for _, value in properties { ids.append(value.links()) }
-  ids
 }
 
 fn list_referrer(edit referrers: Referrers, referrer: Id, targets: [Id]) {
@@ -89,7 +77,7 @@ pub fn Inventory.new(take resources: Resources, last_number: Int) -> Inventory {
         == (not _rest.has(source) and refers(resources, source, target))
     }
 
-    targets = ids_in(resource.properties)
+    targets = links_in(resource.properties)
     check_exist(resources, targets)
     list_referrer(edit referrers, id, targets)
   }
@@ -118,7 +106,7 @@ pub fn Inventory.create(edit self, take resource: Resource) -> Id {
       and result.word == "{(old resource).address.kind}-{@last_number}"
   }
 
-  targets = ids_in(resource.properties)
+  targets = links_in(resource.properties)
   check_exist(@resources, targets)
   loop {
     @last_number = @last_number.checked_add(1) else fail Refusal.out_of_ids
@@ -156,9 +144,9 @@ pub fn Inventory.update(edit self, id: Id, take properties: Properties<Id>, fixe
     fail Refusal.fixed_property(name)
   }
 
-  targets = ids_in(properties)
+  targets = links_in(properties)
   check_exist(@resources, targets)
-  unlist_referrer(edit @referrers, id, ids_in(before.properties))
+  unlist_referrer(edit @referrers, id, links_in(before.properties))
   list_referrer(edit @referrers, id, targets)
   @resources[id].properties = properties
 }
@@ -179,7 +167,7 @@ pub fn Inventory.delete(edit self, id: Id) {
     }
   }
 
-  unlist_referrer(edit @referrers, id, ids_in(resource.properties))
+  unlist_referrer(edit @referrers, id, links_in(resource.properties))
   @resources.swap_remove(id)
 }
 
@@ -244,7 +232,7 @@ pub fn Inventory.layout(self) -> Layout {
 
 fn Inventory.named(self, properties: Properties<Id>) -> Properties<Address> {
   proved require every target: Id {
-    if holds_id(properties, target) { @resources.has(target) }
+    if links_to(properties, target) { @resources.has(target) }
   }
 
   claim are_named(properties, result, @resources)

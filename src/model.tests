@@ -140,11 +140,24 @@ fn World.nodes(self) -> List<Int> {
 }
 
 fn World.properties(self, node: Int, ids: [Text]) -> Map<Text, Text> {
-  var properties = Map<Text, Text>()
+  var properties = Map<Text, Text>(), written = "", spelled = ""
   for property in 0..property_count {
     if @value(node, property) is some(value) {
       properties["p{property}"] = filled(value.spelling(), ids)
+      written.add(@expressions[node][property].source().replace(Constant.like_syntax.spelling, ""))
+      spelled.add(value.spelling())
     }
+  }
+
+  // It refers to every node that it names, even if no value has that node's id.
+  sources = @nodes()
+    .filter(other => {
+      other != node and written.contains(address_of(other)) and not spelled.contains("#{other}#")
+    })
+    .sorted_by(other => address_of(other))
+
+  if not sources.is_empty() {
+    properties["copies_from"] = "[{sources.map(other => ids[other]).join(", ")}]"
   }
 
   properties

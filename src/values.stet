@@ -31,6 +31,10 @@ pub type Properties<L> = Map<Text, Value<L>>
 // inventory both reduce to this, so that they can be compared.
 pub type Layout = Map<Address, Properties<Address>>
 
+// A copied value doesn't show where it came from. So this property lists the ids of the resources
+// that one copies from, unless it holds them already, and keeps those from being deleted first.
+pub const copies_from = "copies_from"
+
 // This property of the holder has the target's id in it.
 pub spec fn holds(layout: Layout, holder: Address, name: Text, target: Address) -> Bool {
   layout.has(holder) and layout[holder].has(name) and layout[holder][name].mentions(target)
@@ -91,6 +95,18 @@ pub fn Value.links<L: Copy + Equal>(self) -> List<L> {
     :one(item) => item.links()
     :list(items) => items.flat_map(item => item.links())
   }
+}
+
+pub spec fn links_to<L: Equal>(properties: Properties<L>, link: L) -> Bool {
+  any _, value in properties { value.mentions(link) }
+}
+
+pub fn links_in<L: Copy + Equal>(properties: Properties<L>) -> List<L> {
+  claim every link: L { result.has(link) == links_to(properties, link) }
+
+  var links = List<L>()
+  for _, value in properties { links.append(value.links()) }
+  links
 }
 
 fn Item.literals<L>(self) -> List<Text> {
