@@ -89,6 +89,7 @@ The proofs are about runs that don't panic. They start from what the files were 
 readers' grammar is only tested.
 
 **Proved of the declarations** (src/declarations.stet)
+- No resource or property is lost, and none but `copies_from` is added.
 - Each resource is given the id of every other one that it names, in a value or in `copies_from`.
 
 **Proved of every plan** (src/planner.stet, in the terms of src/plan_rules.stet)
@@ -115,6 +116,8 @@ rehearsal below checks it.
 - An update never changes, adds or removes a fixed property.
 - A new id isn't in use, and its number is above `last_id`, which never falls.
 - `apply` writes only by one update of a file, and `plan` writes to no file.
+- `apply` prints its log, or succeeds, only once that update has succeeded. `plan` succeeds only if it
+  printed the whole script.
 
 **Checked on every run.** A check that fails is a bug, and stops the program with exit code 101.
 - Before `plan` prints a script, it reads that text back and compares its steps with the planned ones.

@@ -61,6 +61,11 @@ fn layout_of(declared: Declared, resolved: Resolved) -> Layout {
   claim every address: Address { result.has(address) == declared.has(address) }
   claim links_are_from(result, declared, resolved)
 
+  // No property is lost or made up, either of which could have its resource replaced.
+  claim every holder, properties in declared {
+    keeps_properties(holder, properties, result[holder], resolved)
+  }
+
   // No reference is lost, which would let its target be deleted first.
   claim every holder, properties in declared {
     keeps_references(holder, properties, result[holder])
@@ -72,6 +77,9 @@ fn layout_of(declared: Declared, resolved: Resolved) -> Layout {
     invariant every done: Address { layout.has(done) == order[..at].has(done) }
     invariant links_are_from(layout, declared, resolved)
     invariant every holder, kept in layout { keeps_references(holder, declared[holder], kept) }
+    invariant every holder, kept in layout {
+      keeps_properties(holder, declared[holder], kept, resolved)
+    }
 
     layout[address] = properties_of(address, declared[address], resolved)
   }
@@ -85,6 +93,7 @@ fn properties_of(
   resolved: Resolved,
 ) -> Properties<Address> {
   require not written.has(copies_from)
+  claim keeps_properties(address, written, result, resolved)
   claim keeps_references(address, written, result)
   claim every target: Address {
     if links_to(result, target) { is_linked(resolved, target) or is_named(written, target) }
@@ -92,6 +101,7 @@ fn properties_of(
 
   var properties = Properties<Address>()
   for property, _ in written {
+    invariant every name, _ in written { _rest.has(name) or properties.has(name) }
     invariant every done, value in properties {
       written.has(done) and resolved.get(Slot { address, property: done }) == value
     }
@@ -125,6 +135,23 @@ fn list_of_ids(addresses: [Address]) -> Value<Address> {
   claim every target: Address { result.mentions(target) == addresses.has(target) }
 
   :list(addresses.map(address => Item.string([:link(address)])))
+}
+
+// Apart from `copies_from`, the holder has just the properties that were written, each with its own
+// value.
+spec fn keeps_properties(
+  holder: Address,
+  written: Properties<Reference>,
+  kept: Properties<Address>,
+  resolved: Resolved,
+) -> Bool {
+  every property: Text {
+    if written.has(property) {
+      kept.has(property) and resolved.get(Slot { address: holder, property }) == kept[property]
+    } else {
+      property == copies_from or not kept.has(property)
+    }
+  }
 }
 
 // The holder has the id of every other resource that its declaration names.

@@ -66,6 +66,9 @@ fn plan(declared: cli.File, sources: Sources) {
     last compiler.compile returned text and printed == text.bytes
   }
 
+  // It doesn't report success unless all of the script was printed.
+  claim if succeeds { io.write_stdout returned _ }
+
   wanted = load(declared, text => declarations.parse(text))
   inventory = load(sources.inventory, text => inventory_file.parse(text))
   list = load(sources.fixed, text => fixed.parse(text))
@@ -82,6 +85,10 @@ fn apply(source: cli.FileOrDash, sources: Sources) {
   // It writes only by one update, which saves all or nothing.
   claim never uses files except [files.read, io.update]
   claim io.update.calls.size <= 1
+
+  // It doesn't say that a script was applied, by its log or by succeeding, unless that was saved.
+  claim before io.write_stdout(_) { io.update returned _ }
+  claim if succeeds { io.update returned _ }
 
   contents = io.reader_or_stdin(source.path()).read_all() catch e { fail file_failure(e) }
   steps = parse_as(source.text(), contents, text => script.parse(text))
