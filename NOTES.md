@@ -7,6 +7,11 @@
 - **Does copying a property count as referring to a resource?** Here it does, since SPEC.md has
   "references, including identifiers". The price is the `copies_from` property in scripts and the
   inventory. Without it, a network could be deleted before a server that refers to it by name.
+- **Should a plan warn of a fixed entry that nothing uses?** It doesn't, so that the list can be a
+  provider's whole manual. But with `server.imgae` for `server.image`, the example's image is changed in
+  place without a word. The alternative is a warning for each unused entry of a declared kind.
+- **Should a value's size have a limit?** SPEC.md gives none, so there's none. A list that's doubled by
+  each of 22 copies takes 800 MB to plan, and a few more would use up the memory.
 
 ## Rules that must always hold
 1. Nothing is deleted while another resource still refers to it.
@@ -29,7 +34,7 @@
 - A resource counts as changed in place even if only its `copies_from` changes.
 - A resource's reference to itself doesn't keep it from being deleted.
 - If several fixed properties force a replacement, the script names one, and shows every old value.
-- The fixed list may name kinds and properties that nothing uses, so a misspelled entry isn't noticed.
+- The warning about a pasted id finds `server-3` in `server-3.internal`, but not in `server-3-data`.
 - A new id is the kind and a number above 0, the inventory's `last_id` and the number that ends any
   id in it, so none is given out twice.
 - A missing inventory is an error and not an empty one, so a mistyped path can't recreate everything.

@@ -76,7 +76,7 @@ it by an update in the next plan, and until then, deletes aren't ordered by thos
 **The inventory** has the same blocks, with ids such as `@subnet-2` (see example/site.inventory).
 Start from an empty file, or describe what exists by hand. `apply` rewrites it sorted, without
 comments. One resource *refers to* another when a property holds the other's id. Plain text never
-does, but a plan warns you if a declared text spells an id that it deletes.
+does, but a plan warns you if a declared text has an id that it deletes, as a whole name.
 
 **A script** has the creates first, then the updates, then the deletes. If resources refer to each
 other in a cycle, a property that isn't fixed is set after the creates, or unset before the deletes.
@@ -104,8 +104,8 @@ readers' grammar is only tested.
   or all deleted.
 - The planner's view of the inventory has just the inventory's resources, properties and ids.
 
-That the steps set the declared values, and that none is repeated, isn't proved of the planner. The
-rehearsal below checks it.
+That the steps set the declared values, and that no create or delete is repeated, isn't proved of the
+planner. The rehearsal below checks it.
 
 **Proved of applying any script,** even an edited one (src/runner.stet, in the terms of src/meaning.stet)
 - It runs only if it has the inventory's fingerprint.
@@ -136,6 +136,8 @@ can't break this rule.
 - What the files' syntax means, the values that references come to, and that the fingerprint tells
   inventories apart.
 - The script's summary, comments and warnings, and the log that `apply` prints.
+- That no update is needless or repeated. The rehearsal only compares the end result.
+- That `last_id` covers the ids in an inventory that was written by hand, so that none comes back.
 - That a property is put off, or unset early, only if it's part of a cycle.
 - That the commands use the files that they're given, and that `apply` saves everything or nothing
   despite a crash, a power cut or another run beside it.
