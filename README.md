@@ -88,7 +88,7 @@ script, and `apply` will still refuse a step that breaks a reference or changes 
 The proofs are about runs that don't panic. They start from what the files were read as, since the
 readers' grammar is only tested.
 
-**Proved of the declarations** (src/declarations.stet)
+**Proved of the declarations,** once their values are worked out (`layout_of` in src/declarations.stet)
 - No resource or property is lost, and none but `copies_from` is added.
 - Each resource is given the id of every other one that it names, in a value or in `copies_from`.
 
