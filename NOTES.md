@@ -1,28 +1,23 @@
 # Notes
 
 ## Open questions
-- **Does a replacement create first, or delete first?** SPEC.md doesn't say. It creates first, since
-  that lets a resource that can be repointed survive the replacement of what it refers to. The old
-  and the new exist together for a while, which a real cloud may refuse if they share a unique name.
-- **Does copying a property count as referring to a resource?** Here it does, since SPEC.md has
-  "references, including identifiers". The price is the `copies_from` property in scripts and the
-  inventory. Without it, a network could be deleted before a server that refers to it by name.
-- **Should a plan warn of a fixed entry that nothing uses?** It doesn't, so that the list can be a
-  provider's whole manual. But with `server.imgae` for `server.image`, the example's image is changed in
-  place without a word. The alternative is a warning for each unused entry of a declared kind.
-- **Should a value's size have a limit?** SPEC.md gives none, so there's none. A list that's doubled by
-  each of 22 copies takes 800 MB to plan, and a few more would use up the memory.
+None.
 
 ## Rules that must always hold
-1. Nothing is deleted while another resource still refers to it.
+1. Nothing is deleted while another resource still refers to it. Copying a property is referring, which
+   `copies_from` records.
 2. A resource is replaced only when a fixed property changes, or depends on an id that isn't known yet.
 3. A fixed property is never changed in place.
 4. After a script is applied, the inventory is what was declared, and planning again gives no steps.
 5. No step uses an id before the step that creates it.
 6. What's applied is what was reviewed: all of the script or none of it, and only on the inventory
    that it was planned for. Planning changes nothing.
+7. A warning never changes the steps of a plan, or whether it's accepted.
+8. A value comes back exactly as declared, however it's written out.
 
 ## Other rules
+- A replacement creates first, so the old resource and the new one exist together for a while.
+- A value's size has no limit.
 - Renaming a resource removes it and adds another.
 - Adding or removing a fixed property replaces the resource, as changing it does.
 - `80` and `"80"` are different values, and a list's order matters. The order of properties doesn't.
@@ -35,6 +30,10 @@
 - A resource's reference to itself doesn't keep it from being deleted.
 - If several fixed properties force a replacement, the script names one, and shows every old value.
 - The warning about a pasted id finds `server-3` in `server-3.internal`, but not in `server-3-data`.
+- An unused fixed entry gets a warning only if an update sets or unsets a property that's one slip from it.
+  Any update counts, even one that finishes a create or breaks a cycle, and so does `copies_from`.
+- Each such pair gets one line. These follow the warnings about pasted ids, sorted by the changed
+  `kind.property` and then by the entry, in byte order.
 - A new id is the kind and a number above 0, the inventory's `last_id` and the number that ends any
   id in it, so none is given out twice.
 - A missing inventory is an error and not an empty one, so a mistyped path can't recreate everything.
