@@ -9,6 +9,10 @@ fn compiled(declared: Str, existing: Str) -> Text {
   text.lines().filter(line => not line.starts_with("for inventory")).join("\n")
 }
 
+fn warnings(declared: Str, existing: Str) -> List<Text> {
+  compiled(declared, existing).lines().filter_map(line => line.strip_prefix("# Warning: "))
+}
+
 test "a script says why each step is there, and what each value was" {
   declared = """
     network.main \{ cidr = "b"  mtu = 1500 }
@@ -91,6 +95,12 @@ test "an id that's pasted as text gets a warning if its resource is deleted" {
   expect not compiled("x.a \{ p = {pasted} } network.main \{ cidr = \"a\" }", existing)
     .contains("Warning")
   expect not compiled(`x.a { p = "net-12" }`, existing).contains("Warning")
+}
+
+test "an id that's pasted twice in a property gets one warning" {
+  declared = `job.backup { command = "dump server-3 && check server-3" }`
+  expect warnings(declared, `server.db @server-3 {}`)
+    == ["job.backup.command has server-3 as plain text, and that server.db is deleted below."]
 }
 
 test "running out of ids is a failure, and not a bug" {
