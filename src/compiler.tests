@@ -103,6 +103,39 @@ test "an id that's pasted twice in a property gets one warning" {
     == ["job.backup.command has server-3 as plain text, and that server.db is deleted below."]
 }
 
+// Each disk's id is its name.
+type PastedId = logs | cache | kept
+
+// A list of two texts, with two ids in each.
+type PastedIds = [[PastedId; 2]; 2]
+
+test "each resource, property and deleted id gets one warning, where it first comes" (
+  jobs: [[PastedIds; 2]; 2],
+) {
+  var declared = `disk.kept {}`, expected = List<Text>()
+  for job, properties in jobs {
+    declared.add(" job.j{job} \{")
+    for property, texts in properties {
+      items = texts.map(ids => "\"{ids[0].name} {ids[1].name}\"")
+      declared.add(" p{property} = [{items.join(", ")}]")
+
+      pasted = [texts[0][0], texts[0][1], texts[1][0], texts[1][1]]
+      for at, id in pasted {
+        if id == :kept or pasted[..at].has(id) { continue }
+        expected.push(
+          "job.j{job}.p{property} has {id.name} as plain text, "
+            + "and that disk.{id.name} is deleted below."
+        )
+      }
+    }
+
+    declared.add(" }")
+  }
+
+  existing = `disk.logs @logs {} disk.cache @cache {} disk.kept @kept {}`
+  expect warnings(declared, existing) == expected
+}
+
 test "running out of ids is a failure, and not a bug" {
   expect compiled(`x.a {}`, "last_id {Int.max_value()}") fails runner.Rejection.out_of_ids
 }
