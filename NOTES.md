@@ -30,6 +30,7 @@ None.
 - A resource's reference to itself doesn't keep it from being deleted.
 - If several fixed properties force a replacement, the script names one, and shows every old value.
 - The warning about a pasted id finds `server-3` in `server-3.internal`, but not in `server-3-data`.
+  It's printed once for each resource, property and id, where that first comes.
 - An unused fixed entry gets a warning only if an update sets or unsets a property that's one slip from it.
   Any update counts, even one that finishes a create or breaks a cycle, and so does `copies_from`.
 - Each such pair gets one line. These follow the warnings about pasted ids, sorted by the changed

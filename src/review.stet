@@ -32,7 +32,7 @@ pub fn text(plan: [Planned], wanted: Layout, inventory: Inventory) -> Text {
 // An id that was pasted into a text isn't a reference, though its author may have meant it as one.
 // It can't be refused, since a host's name may happen to be spelled the same.
 fn warnings(plan: [Planned], wanted: Layout) -> List<Text> {
-  var deleted = Map<Text, Address>(), found = List<Text>()
+  var deleted = Map<Text, Address>(), found = Set<Text>()
   for planned in plan {
     if planned.step is :delete(address, id) { deleted[id.word] = address }
   }
@@ -41,12 +41,12 @@ fn warnings(plan: [Planned], wanted: Layout) -> List<Text> {
     for name, value in properties {
       for word in value.literals().flat_map(text => syntax.names_in(text)) {
         address = deleted.get(word) else continue
-        found.push("{holder}.{name} has {word} as plain text, and that {address} is deleted below.")
+        found.add("{holder}.{name} has {word} as plain text, and that {address} is deleted below.")
       }
     }
   }
 
-  found
+  found.keys()
 }
 
 fn summary(plan: [Planned]) -> Text {
