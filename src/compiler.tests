@@ -87,6 +87,14 @@ test "an old value can't break out of its comment" {
     .contains(`p = 1  # was "\n}\u{d}delete x.a @a"`)
 }
 
+test "a zero-width space shows in the value that it changes" {
+  text = compiled(
+    "server.db \{ image = \"postgres-16\u{200b}\" }",
+    `server.db @a { image = "postgres-16" }`,
+  )
+  expect text.contains(`image = "postgres-16\u{200b}"  # was "postgres-16"`)
+}
+
 test "an id that's pasted as text gets a warning if its resource is deleted" {
   existing = `network.main @net-1 { cidr = "a" }`
   pasted = each(`"net-1"`, `"@net-1"`, `[1, "é http://net-1:80"]`)
