@@ -90,3 +90,33 @@ test "any site can be changed to any other, and then needs no steps" (
   expect after.layout() == layout_of(to)
   expect script.parse(compiler.compile(layout_of(to), after, list)).steps.is_empty()
 }
+
+fn property_lines(text: Str) -> List<Text> {
+  text.lines().filter_map(line => line.strip_prefix("  "))
+}
+
+test "an invisible character is escaped wherever a value is written, and is read either way" {
+  (char, escape) = each(("\u{a0}", `\u{a0}`), ("\u{200b}", `\u{200b}`), ("\u{feff}", `\u{feff}`))
+
+  // Each ~ stands for the character.
+  declared = `x.a { image = "2~" } x.b { url = ["~${x.a.id}\\~"] }`
+  existing = `x.a @a { image = "1~"  note = "~" } x.b @b { url = ["~"]  ttl = "é~" }`
+  wanted = declarations.parse(declared.replace("~", each(char, escape)))
+  contents = existing.replace("~", each(char, escape))
+  list = fixed.parse("x.image")
+
+  text = compiler.compile(wanted, inventory_file.parse(contents), list)
+  expect property_lines(text)
+    == [
+      `image = "2~"  # was "1~"`,
+      `# no note (was "~")`,
+      `url = ["~${<x.a.id>}\\~"]  # was ["~"]`,
+      `ttl = unset  # was "é~"`,
+    ].map(line => line.replace("~", escape))
+
+  steps = script.parse(text.replace(escape, each(char, escape)))
+  saved = runner.apply_to_file(steps, contents, list).contents
+  expect property_lines(saved)
+    == [`image = "2~"`, `url = ["~${@x-1}\\~"]`].map(line => line.replace("~", escape))
+  expect compiler.compile(wanted, inventory_file.parse(saved), list).starts_with("# No steps")
+}

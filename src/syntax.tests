@@ -82,3 +82,19 @@ test "no comment can make a file read differently from how it looks" {
     }
   }
 }
+
+// The characters that show as nothing, or as an ordinary space.
+fn can_pass_unseen(code: Int) -> Bool {
+  [0xa0, 0xad, 0x202f, 0xfeff].has(code) or 0x2000 <= code <= 0x200d or 0x205f <= code <= 0x2064
+}
+
+test "past ASCII, just the characters that could mislead are written as escapes" {
+  for code in 0x80..0x20000 {
+    char = Char.of(u32(code)) else continue
+    plain = "\"{char}\""
+    escape = "\"\\u\{{code.to_radix(16, 1)}}\""
+    written = if can_pass_unseen(code) or can_disguise_a_line(code) { escape } else { plain }
+    expect reprinted(escape) == written
+    if not can_disguise_a_line(code) { expect reprinted(plain) == written }
+  }
+}
