@@ -41,3 +41,5 @@ None.
 - A script has to finish with `end`, so one that was cut short is refused.
 - Comments, spacing and order in the inventory's file don't make a script stale. A script with no
   steps leaves that file untouched.
+- The fingerprint follows the text that would be saved, in which invisible characters are escapes, with
+  small hex digits and no leading zeros.

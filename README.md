@@ -66,6 +66,10 @@ server.web {
 A value is a text, a whole number, `true`, `false`, or a list of those. A text's escapes are `\n`,
 `\t`, `\"`, `\\`, `\$` and `\u{e9}`. Every resource gets an `id` when it's created.
 
+Scripts and the saved inventory write these invisible characters as escapes, as in
+`"postgres-16\u{200b}"`: U+00A0, U+00AD, U+2000 to U+200D, U+202F, U+205F to U+2064, and U+FEFF. You may
+still write them unescaped in any file. Letters that merely look alike aren't pointed out.
+
 A copied value doesn't show where it came from. So if a resource copies from others whose ids it doesn't
 hold, the plan gives it a property such as `copies_from = [@network-1]`, which keeps them from being
 deleted before it. You can't declare that property, or list it as fixed. An inventory that lacks it gets
@@ -135,6 +139,7 @@ can't break this rule.
   model. Generated sites with awkward names and texts go through all three formats.
 - What the files' syntax means, the values that references come to, and that the fingerprint tells
   inventories apart.
+- Which characters are written as escapes.
 - The script's summary, comments and warnings, and the log that `apply` prints.
 - That no update is needless or repeated. The rehearsal only compares the end result.
 - That `last_id` covers the ids in an inventory that was written by hand, so that none comes back.

@@ -187,7 +187,13 @@ pub fn read_properties<L: Owned + Equal>(
 
 fn hex_escape(char: Char) -> Text { "\\u\{{Int(char).hex(1)}}" }
 
-// Escapes whatever could end the text, pass for a link, or mislead a reviewer's terminal.
+// These show as nothing or as an ordinary space, so two values could differ by one and look the
+// same. Changing this list changes the fingerprints of some inventories.
+fn is_invisible(char: Char) -> Bool {
+  Int(char) is 0xa0 | 0xad | 0x2000..=0x200d | 0x202f | 0x205f..=0x2064 | 0xfeff
+}
+
+// Escapes whatever could end the text, pass for a link, go unseen or mislead a reviewer's terminal.
 fn escaped(text: Str) -> Text {
   var out = ""
   for char in text.chars {
@@ -195,7 +201,7 @@ fn escaped(text: Str) -> Text {
       '\n' => out.add(`\n`)
       '\t' => out.add(`\t`)
       '"' | '\\' => out.add("\\{char}")
-      _ if char.is_unsafe_to_print() => out.add(hex_escape(char))
+      _ if char.is_unsafe_to_print() or is_invisible(char) => out.add(hex_escape(char))
       else => out.push_char(char)
     }
   }
