@@ -76,6 +76,16 @@ deleted before it. You can't declare that property, or list it as fixed. An inve
 it by an update in the next plan, and until then, deletes aren't ordered by those copies.
 
 **The fixed list** names the properties that can't be changed in place, such as `server.image`.
+It may be a provider's whole manual, so an entry that's *unused* is no mistake in itself. That's one whose
+property no resource of its kind has, in the declarations or the inventory. But a plan warns you if an
+update sets or unsets a property that's one slip from an unused entry:
+
+```
+# Warning: server.image is changed in place, and the fixed list has server.imgae, which nothing uses.
+```
+
+A *slip* adds, drops or changes one character of the whole `kind.property`, or swaps two neighbors. A
+capital differs from its small letter. A worse misspelling isn't noticed.
 
 **The inventory** has the same blocks, with ids such as `@subnet-2` (see example/site.inventory).
 Start from an empty file, or describe what exists by hand. `apply` rewrites it sorted, without
@@ -110,6 +120,9 @@ readers' grammar is only tested.
 
 That the steps set the declared values, and that no create or delete is repeated, isn't proved of the
 planner. The rehearsal below checks it.
+
+**Proved of the search for misspellings** (src/slips.stet). Each pair that it finds is one slip apart. That
+it misses none, and which properties and entries it's given, are only tested.
 
 **Proved of applying any script,** even an edited one (src/runner.stet, in the terms of src/meaning.stet)
 - It runs only if it has the inventory's fingerprint.

@@ -31,7 +31,7 @@ pub fn compile(wanted: Layout, inventory: Inventory, fixed: Fixed) -> Text {
   }
 
   plan = plan_for(wanted, inventory, fixed)
-  text = review.text(plan, wanted, inventory)
+  text = review.text(plan, wanted, inventory, fixed)
   printed = read_back(text, plan) else panic("the script doesn't say what was planned")
   if not rehearse(printed, wanted, inventory, fixed) {
     panic("the plan doesn't do what was declared")

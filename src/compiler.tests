@@ -4,13 +4,13 @@ import ./inventory_file
 const list = "network.cidr subnet.network"
 
 // Returns the script without its fingerprint's line.
-fn compiled(declared: Str, existing: Str) -> Text {
-  text = compile(declarations.parse(declared), inventory_file.parse(existing), fixed.parse(list))
+fn compiled(declared: Str, existing: Str, entries: Str = list) -> Text {
+  text = compile(declarations.parse(declared), inventory_file.parse(existing), fixed.parse(entries))
   text.lines().filter(line => not line.starts_with("for inventory")).join("\n")
 }
 
-fn warnings(declared: Str, existing: Str) -> List<Text> {
-  compiled(declared, existing).lines().filter_map(line => line.strip_prefix("# Warning: "))
+fn warnings(declared: Str, existing: Str, entries: Str = list) -> List<Text> {
+  compiled(declared, existing, entries).lines().filter_map(line => line.strip_prefix("# Warning: "))
 }
 
 test "a script says why each step is there, and what each value was" {
@@ -142,6 +142,39 @@ test "each resource, property and deleted id gets one warning, where it first co
 
   existing = `disk.logs @logs {} disk.cache @cache {} disk.kept @kept {}`
   expect warnings(declared, existing) == expected
+}
+
+fn misspelled(property: Str, entry: Str) -> Text {
+  "{property} is changed in place, and the fixed list has {entry}, which nothing uses."
+}
+
+test "a fixed entry is used only if its own kind has the property, in either file" {
+  (declared, existing) = (`x.a { ports = 2 }`, `x.a @a { ports = 1 }`)
+  expect warnings(declared + `x.b { port = 1 }`, existing, "x.port").is_empty()
+  expect warnings(declared, existing + `x.b @b { port = 1 }`, "x.port").is_empty()
+  expect warnings(declared + `y.b { port = 1 }`, existing + `y.b @b { port = 1 }`, "x.port")
+    == [misspelled("x.ports", "x.port")]
+}
+
+test "every kind of update can warn of a misspelling, and no other step does" {
+  (declared, existing) = each(
+    (`x.a { peer = 1 }`, `x.a @a {}`),
+    (`x.a {}`, `x.a @a { peer = 1 }`),
+    (`x.a { peer = x.a.id }`, ""),
+    ("", `x.a @a { peer = @b } x.b @b { peer = @a }`),
+  )
+  expect warnings(declared, existing, "x.pear") == [misspelled("x.peer", "x.pear")]
+  expect warnings(`x.a { peer = 2 }`, `x.a @a { peer = 1 }`, "x.pear x.peer").is_empty()
+}
+
+test "misspellings are sorted by their whole spelling, where a dash comes before the dot" {
+  expect warnings(`x.a { p = 1 } x-.a { p = 1 }`, `x.a @a {} x-.a @b {}`, "x_.p x.P xX.p") == [
+    misspelled("x-.p", "xX.p"),
+    misspelled("x-.p", "x_.p"),
+    misspelled("x.p", "x.P"),
+    misspelled("x.p", "xX.p"),
+    misspelled("x.p", "x_.p"),
+  ]
 }
 
 test "running out of ids is a failure, and not a bug" {

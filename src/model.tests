@@ -315,6 +315,35 @@ fn summary(world: World, cloud: Cloud, ids: [Text]) -> Text {
   "# {added} to add, {changed} to change in place, {replaced} to replace and {removed} to remove"
 }
 
+// Of the names here, two are one slip apart just if they differ only in the digit that ends them.
+fn misspelling_warnings(world: World, cloud: Cloud, ids: [Text], steps: [Step]) -> List<Text> {
+  things = cloud.things.values() + world.nodes().map(node => world.thing(node, ids))
+  var lines = List<Text>()
+  for kind in Kind.all {
+    for changed in 0..property_count {
+      is_changed = steps.any(step => {
+        step is :update(address, _, changes)
+          and address.kind == kind.name
+          and changes.has("p{changed}")
+      })
+
+      for entry, is_fixed in world.is_fixed[Int(kind)] {
+        is_used = things.any(
+          thing => thing.address.starts_with(kind.name) and thing.properties.has("p{entry}")
+        )
+        if is_changed and is_fixed and not is_used {
+          lines.push(
+            "# Warning: {kind.name}.p{changed} is changed in place, "
+              + "and the fixed list has {kind.name}.p{entry}, which nothing uses."
+          )
+        }
+      }
+    }
+  }
+
+  lines.sorted()
+}
+
 fn check_change(world: World, edit cloud: Cloud) {
   wanted = declarations.parse(world.source())
   list = fixed.parse(world.fixed_list().join("\n"))
@@ -329,6 +358,8 @@ fn check_change(world: World, edit cloud: Cloud) {
   expect text.starts_with(summary(world, cloud, survivors))
 
   planned = script.parse(text)
+  expect text.lines().filter(line => line.contains("fixed list")).join("\n")
+    == misspelling_warnings(world, cloud, survivors, planned.steps).join("\n")
   cloud.run(planned.steps, world)
 
   // Exactly the resources that could survive did, and everything is as declared.

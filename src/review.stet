@@ -1,12 +1,14 @@
 // Writes a plan out for its reviewer, with a summary, why each step is there, and what it replaces.
+import ./fixed { Fixed }
 import ./planner { Planned, Purpose }
 import ./script { Handle, Remarks, Script, Step }
+import ./slips
 import ./syntax
 import ./values { Address, Id, Layout, Properties, Value }
 import ./inventory { Inventory, has_unique_addresses }
 import ./inventory_file
 
-pub fn text(plan: [Planned], wanted: Layout, inventory: Inventory) -> Text {
+pub fn text(plan: [Planned], wanted: Layout, inventory: Inventory, fixed: Fixed) -> Text {
   proved require has_unique_addresses(inventory.resources)
 
   ids = inventory.ids()
@@ -25,13 +27,15 @@ pub fn text(plan: [Planned], wanted: Layout, inventory: Inventory) -> Text {
     remarks
   })
 
-  notes = warnings(plan, wanted).map(warning => "# Warning: {warning}\n").join("")
+  warnings = pasted_id_warnings(plan, wanted)
+    + misspelling_warnings(plan, unused_entries(fixed, wanted, inventory))
+  notes = warnings.map(warning => "# Warning: {warning}\n").join("")
   "# {summary(plan)}\n{notes}{body}"
 }
 
 // An id that was pasted into a text isn't a reference, though its author may have meant it as one.
 // It can't be refused, since a host's name may happen to be spelled the same.
-fn warnings(plan: [Planned], wanted: Layout) -> List<Text> {
+fn pasted_id_warnings(plan: [Planned], wanted: Layout) -> List<Text> {
   var deleted = Map<Text, Address>(), found = Set<Text>()
   for planned in plan {
     if planned.step is :delete(address, id) { deleted[id.word] = address }
@@ -47,6 +51,37 @@ fn warnings(plan: [Planned], wanted: Layout) -> List<Text> {
   }
 
   found.keys()
+}
+
+// The fixed list may be a provider's whole manual, so being unused doesn't make an entry suspect.
+fn misspelling_warnings(plan: [Planned], unused: [Text]) -> List<Text> {
+  var changed = Set<Text>()
+  for planned in plan {
+    :update(address, _, changes) = planned.step else continue
+    for name, _ in changes { changed.add("{address.kind}.{name}") }
+  }
+
+  slips.pairs(changed.keys(), unused).map(((property, entry)) => {
+    "{property} is changed in place, and the fixed list has {entry}, which nothing uses."
+  })
+}
+
+// Returns the fixed entries whose property no resource of that kind has, or is declared to have.
+fn unused_entries(fixed: Fixed, wanted: Layout, inventory: Inventory) -> List<Text> {
+  var unused = Set<Text>()
+  for kind, names in fixed.by_kind {
+    for name in names { unused.add("{kind}.{name}") }
+  }
+
+  for address, properties in wanted {
+    for name, _ in properties { unused.swap_remove("{address.kind}.{name}") }
+  }
+
+  for _, resource in inventory.resources {
+    for name, _ in resource.properties { unused.swap_remove("{resource.address.kind}.{name}") }
+  }
+
+  unused.keys()
 }
 
 fn summary(plan: [Planned]) -> Text {
