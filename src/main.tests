@@ -11,14 +11,18 @@ const fixed_list: [u8] = embed "../example/site.fixed"
 const plan_site = "plan site -i inventory -f fixed"
 const apply_steps = "apply steps -i inventory -f fixed"
 
-fn with_example(scene: fn()) {
+fn with_files(declared: [u8], inventory: [u8], list: [u8], scene: fn()) {
   scenarios.run(main, autostart: false, () => {
-    write_file("site", site)
-    write_file("inventory", existing)
-    write_file("fixed", fixed_list)
+    write_file("site", declared)
+    write_file("inventory", inventory)
+    write_file("fixed", list)
     scene()
   })
 }
+
+fn with_example(scene: fn()) { with_files(site, existing, fixed_list, scene) }
+
+fn printed(lines: Str) -> CommandResult { CommandResult { stdout: "{lines}\n" } }
 
 fn failed(exit_code: u8, message: Str) -> CommandResult {
   CommandResult { exit_code, stderr: "stepwise: {message}\n" }
@@ -90,6 +94,208 @@ test "a script that can't be printed is reported" with scenarios {
     process = start_command(plan_site)
     process.close_output()
     expect process.wait_for_exit(1m) == 3
+  })
+}
+
+test "a misspelled fixed entry gets a warning, and the plan is otherwise the same" with scenarios {
+  steps = """
+    # 0 to add, 1 to change in place, 0 to replace and 0 to remove, in 1 step.
+    # Warning: server.image is changed in place, and the fixed list has server.imgae, which nothing uses.
+    for inventory 22216fb1f6d0f89b910392eb1d083c51
+
+    # Change server.db in place.
+    update server.db @server-3 \{
+      image = "postgres-17"  # was "postgres-16"
+    }
+
+    end
+    """
+
+  with_files(site, existing, fixed_list.replace("server.image", "server.imgae"), () => {
+    expect run_command(plan_site) == printed(steps)
+
+    write_file("fixed", fixed_list.replace("server.image", ""))
+    expect run_command(plan_site)
+      == printed(steps.lines().filter(line => not line.starts_with("# Warning")).join("\n"))
+  })
+}
+
+test "each misspelling gets one line, however many resources change" with scenarios {
+  declared = """
+    server.a \{ image = "v2" }
+    server.b \{ image = "v2" }
+    """
+  inventory = """
+    last_id 2
+
+    server.a @server-1 \{
+      image = "v1"
+      zone = "east"
+    }
+
+    server.b @server-2 \{
+      image = "v1"
+    }
+    """
+  list = """
+    sever.zone
+    server.images
+    Server.image
+    """
+  steps = """
+    # 0 to add, 2 to change in place, 0 to replace and 0 to remove, in 2 steps.
+    # Warning: server.image is changed in place, and the fixed list has Server.image, which nothing uses.
+    # Warning: server.image is changed in place, and the fixed list has server.images, which nothing uses.
+    # Warning: server.zone is changed in place, and the fixed list has sever.zone, which nothing uses.
+    for inventory 2b4b6b058f955191e17826fb35583c82
+
+    # Change server.a in place.
+    update server.a @server-1 \{
+      image = "v2"  # was "v1"
+      zone = unset  # was "east"
+    }
+
+    # Change server.b in place.
+    update server.b @server-2 \{
+      image = "v2"  # was "v1"
+    }
+
+    end
+    """
+
+  with_files(declared, inventory, list, () => { expect run_command(plan_site) == printed(steps) })
+}
+
+test "an entry that's used, or isn't one slip from a change, gets no warning" with scenarios {
+  declared = """
+    server.a \{
+      image = "v2"
+      ports = [80, 443]
+      size = "small"
+    }
+    """
+  inventory = """
+    last_id 2
+
+    server.a @server-1 \{
+      image = "v1"
+      ports = [80]
+      size = "small"
+    }
+
+    server.old @server-2 \{
+      port = 22
+    }
+    """
+  list = """
+    server.port  # the inventory uses it
+    server.imgea  # two slips from image
+    server.sise  # size does not change
+    server.zone
+    """
+  steps = """
+    # 0 to add, 1 to change in place, 0 to replace and 1 to remove, in 2 steps.
+    for inventory d0c9bb90ae1337c441332e4cb4f67ea8
+
+    # Change server.a in place.
+    update server.a @server-1 \{
+      image = "v2"  # was "v1"
+      ports = [80, 443]  # was [80]
+    }
+
+    # Remove server.old, which is no longer declared.
+    delete server.old @server-2
+
+    end
+    """
+
+  with_files(declared, inventory, list, () => { expect run_command(plan_site) == printed(steps) })
+}
+
+test "warnings about pasted ids come before those about misspellings" with scenarios {
+  declared = """
+    job.backup \{
+      command = "dump server-3 && check server-3"
+      host = "server-3.internal"
+      hour = 3
+    }
+    """
+  inventory = """
+    last_id 3
+
+    job.backup @job-1 \{
+      command = "dump server-3 && check server-3"
+      host = "server-3.internal"
+      hour = 2
+    }
+
+    server.db @server-3 \{}
+    """
+  list = "job.huor"
+  steps = """
+    # 0 to add, 1 to change in place, 0 to replace and 1 to remove, in 2 steps.
+    # Warning: job.backup.command has server-3 as plain text, and that server.db is deleted below.
+    # Warning: job.backup.host has server-3 as plain text, and that server.db is deleted below.
+    # Warning: job.hour is changed in place, and the fixed list has job.huor, which nothing uses.
+    for inventory e3a8b9b9718d113a2b62439b06e350b8
+
+    # Change job.backup in place.
+    update job.backup @job-1 \{
+      hour = 3  # was 2
+    }
+
+    # Remove server.db, which is no longer declared.
+    delete server.db @server-3
+
+    end
+    """
+
+  with_files(declared, inventory, list, () => { expect run_command(plan_site) == printed(steps) })
+}
+
+test "invisible characters show in a script, which applies and leaves nothing to do"
+    with scenarios {
+  declared = """
+    server.db \{
+      image = "postgres-16\u{200b}"
+      label = "café one"
+    }
+    """
+  inventory = """
+    last_id 1
+
+    server.db @server-1 \{
+      image = "postgres-16"
+      label = "café\u{a0}one"
+    }
+    """
+  list = "server.image"
+  steps = """
+    # 0 to add, 0 to change in place, 1 to replace and 0 to remove, in 2 steps.
+    for inventory 1b477cd41b3a3b5076169615dec8efce
+
+    # Replace server.db: image is fixed, and changes.
+    create server.db \{
+      image = "postgres-16\\u\{200b}"  # was "postgres-16"
+      label = "café one"  # was "café\\u\{a0}one"
+    }
+
+    # Delete the old server.db, which has been replaced.
+    delete server.db @server-1
+
+    end
+    """
+
+  with_files(declared, inventory, list, () => {
+    expect run_command(plan_site) == printed(steps)
+    expect run_command("apply - -i inventory -f fixed", input: steps)
+      == printed("created server.db @server-2\ndeleted server.db @server-1\nApplied 2 steps.")
+    expect run_command(plan_site) == printed("""
+      # No steps: the inventory is as declared.
+      for inventory de00b3a58d2818b535a32d0479b5fbab
+
+      end
+      """)
   })
 }
 
