@@ -159,4 +159,5 @@ can't break this rule.
 - That a property is put off, or unset early, only if it's part of a cycle.
 - That the commands use the files that they're given, and that `apply` saves everything or nothing
   despite a crash, a power cut or another run beside it.
-- Size: a chain of 30,000 servers is built, replaced and removed in a few seconds.
+- Size: a chain of 30,000 servers is built, replaced and removed in a few seconds. A change to 50,000
+  servers, with a fixed list of 10,000 entries, is planned in a second or two.
