@@ -31,9 +31,10 @@ None.
 - If several fixed properties force a replacement, the script names one, and shows every old value.
 - The warning about a pasted id finds `server-3` in `server-3.internal`, but not in `server-3-data`.
   It's printed once for each resource, property and id, where that first comes.
-- An unused fixed entry gets a warning only if an update sets or unsets a property that's one slip from it.
-  Any update counts, even one that finishes a create or breaks a cycle, and so does `copies_from`.
-- Each such pair gets one line. These follow the warnings about pasted ids, sorted by the changed
+- An unused fixed entry gets no warning but the one about a misspelling. For that, any update counts, even
+  one that finishes a create, breaks a cycle or sets `copies_from`.
+- A resource's id isn't one of its properties, so an entry such as `server.id` is always unused.
+- Each misspelled pair gets one line. These follow the warnings about pasted ids, sorted by the changed
   `kind.property` and then by the entry, in byte order.
 - A new id is the kind and a number above 0, the inventory's `last_id` and the number that ends any
   id in it, so none is given out twice.
