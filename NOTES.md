@@ -8,19 +8,28 @@ None.
    `copies_from` records.
 2. A resource is replaced only when a fixed property changes, or depends on an id that isn't known yet.
 3. A fixed property is never changed in place.
-4. After a script is applied, the inventory is what was declared, and planning again gives no steps.
+4. After a script is applied, the inventory is what was declared, but for the order in `copies_from`.
+   Planning again gives no steps, whether `was` is left in or taken out.
 5. No step uses an id before the step that creates it.
 6. What's applied is what was reviewed: all of the script or none of it, and only on the inventory
    that it was planned for. Planning changes nothing.
 7. A warning never changes the steps of a plan, or whether it's accepted.
 8. A value comes back exactly as declared, however it's written out.
+9. If resources are only renamed, with `was` and their references brought up to date, the plan has only
+   renames, and every resource keeps its id and its properties.
 
 ## Other rules
 - A replacement creates first, so the old resource and the new one exist together for a while.
 - A value's size has no limit.
-- Renaming a resource removes it and adds another.
+- Renaming a resource without `was` removes it and adds another.
+- A former name that's listed twice is reported where it comes second. No comma follows the last one.
+- If several declarations each find several resources, the plan names those of just one declaration.
+- If an edited script renames a resource that it created, by its real id, the placeholder takes the new
+  name too.
 - Adding or removing a fixed property replaces the resource, as changing it does.
 - `80` and `"80"` are different values, and a list's order matters. The order of properties doesn't.
+- The order in `copies_from` isn't a change, so a replacement shows no old value for that alone. An id
+  that's repeated there is one. The inventory keeps its order until a step sets the property.
 - A text that's nothing but `${…}` is the value that it names, even if that's a number or a list.
 - A list that's named inside another list is spliced in. A list can't go inside a longer text.
 - A copy refers to the resource that it names, and not to one which that copied from in turn.
