@@ -73,7 +73,8 @@ still write them unescaped in any file. Letters that merely look alike aren't po
 A copied value doesn't show where it came from. So if a resource copies from others whose ids it doesn't
 hold, the plan gives it a property such as `copies_from = [@network-1]`, which keeps them from being
 deleted before it. You can't declare that property, or list it as fixed. An inventory that lacks it gets
-it by an update in the next plan, and until then, deletes aren't ordered by those copies.
+it by an update in the next plan, and until then, deletes aren't ordered by those copies. The order of its
+ids doesn't count as a change, though a step that sets it sorts them by their declared names.
 
 **The fixed list** names the properties that can't be changed in place, such as `server.image`.
 It may be a provider's whole manual, so an entry that's *unused* is no mistake in itself. That's one whose

@@ -1,12 +1,12 @@
 // Compiles declarations to the text of a script, which is rehearsed before anyone sees it.
 import ./fixed { Fixed }
-import ./inventory { Inventory, describes, descriptions_agree, has_unique_addresses }
+import ./inventory { Inventory, descriptions_agree, has_unique_addresses }
 import ./inventory_file
 import ./planner { Planned }
 import ./review
 import ./runner
 import ./script { Script }
-import ./values { Layout }
+import ./values { Layout, is_as_declared }
 
 pub fn compile(wanted: Layout, inventory: Inventory, fixed: Fixed) -> Text {
   proved require values.is_closed(wanted), has_unique_addresses(inventory.resources)
@@ -22,15 +22,15 @@ pub fn compile(wanted: Layout, inventory: Inventory, fixed: Fixed) -> Text {
   claim if succeeds {
     script.parse(result) returns printed
       and runner.apply(printed, inventory, fixed) returns outcome
-      and describes(wanted, outcome.inventory.resources)
+      and is_as_declared(wanted, outcome.inventory.layout())
   }
 
   // It has no steps if the inventory is as declared.
-  claim if describes(wanted, inventory.resources) {
+  claim if is_as_declared(wanted, inventory.layout()) {
     succeeds and script.parse(result).steps.is_empty()
   }
 
-  plan = plan_for(wanted, inventory, fixed)
+  plan = planner.plan(wanted, inventory.layout(), inventory.ids(), fixed)
   text = review.text(plan, wanted, inventory, fixed)
   printed = read_back(text, plan) else panic("the script doesn't say what was planned")
   if not rehearse(printed, wanted, inventory, fixed) {
@@ -38,18 +38,6 @@ pub fn compile(wanted: Layout, inventory: Inventory, fixed: Fixed) -> Text {
   }
 
   text
-}
-
-fn plan_for(wanted: Layout, inventory: Inventory, fixed: Fixed) -> List<Planned> {
-  proved require values.is_closed(wanted), has_unique_addresses(inventory.resources)
-  claim if describes(wanted, inventory.resources) { succeeds and result.is_empty() }
-
-  current = inventory.layout()
-  proof if describes(wanted, inventory.resources) {
-    descriptions_agree(wanted, current, inventory.resources)
-  }
-
-  planner.plan(wanted, current, inventory.ids(), fixed)
 }
 
 // Returns the script in this text, if it has just the plan's steps.
@@ -74,7 +62,7 @@ fn rehearse(printed: Script, wanted: Layout, before: Inventory, fixed: Fixed) ->
   claim if printed.steps.is_empty() { succeeds }
   claim if succeeds and result {
     runner.apply(printed, before, fixed) returns outcome
-      and describes(wanted, outcome.inventory.resources)
+      and is_as_declared(wanted, outcome.inventory.layout())
   }
 
   outcome = runner.apply(printed, before, fixed) catch rejection {
@@ -82,12 +70,19 @@ fn rehearse(printed: Script, wanted: Layout, before: Inventory, fixed: Fixed) ->
     return false
   }
 
-  layout = outcome.inventory.layout()
-  if layout != wanted { return false }
+  matches(wanted, outcome.inventory.layout())
+}
 
-  spec resources = outcome.inventory.resources
-  proof inventory.order_is_ignored(layout, resources, wanted, resources)
-  true
+fn matches(wanted: Layout, current: Layout) -> Bool {
+  claim if result { is_as_declared(wanted, current) }
+
+  wanted.size == current.size and wanted.all((address, after) => {
+    current.get(address) is some(before)
+      and before.size == after.size
+      and after.all((name, value) => {
+        before.get(name) is some(previous) and not values.is_change(name, previous, value)
+      })
+  })
 }
 
 // Planning again after a successful application produces no steps. This follows the text of the
@@ -100,7 +95,7 @@ pub proof fn planning_again_gives_no_steps(wanted: Layout, contents: Str, fixed:
       and script.parse(text) returns printed
       and runner.apply_to_file(printed, contents, fixed) returns applied {
     inventory_file.parse(applied.contents) returns after
-      and describes(wanted, after.resources)
+      and is_as_declared(wanted, after.layout())
       and if compile(wanted, after, fixed) returns again { script.parse(again).steps.is_empty() }
   }
 
@@ -110,6 +105,8 @@ pub proof fn planning_again_gives_no_steps(wanted: Layout, contents: Str, fixed:
       and runner.apply_to_file(printed, contents, fixed) returns applied {
     outcome = runner.apply(printed, before, fixed)
     after = inventory_file.parse(applied.contents)
-    inventory.order_is_ignored(wanted, outcome.inventory.resources, wanted, after.resources)
+    rehearsed = outcome.inventory.layout()
+    inventory.order_is_ignored(rehearsed, outcome.inventory.resources, rehearsed, after.resources)
+    descriptions_agree(rehearsed, after.layout(), after.resources)
   }
 }

@@ -183,7 +183,14 @@ test "running out of ids is a failure, and not a bug" {
 
 test "a rehearsal notices a script that's refused, wrong or incomplete" {
   before = inventory_file.parse("")
-  steps = each("delete x.b @b", "create x.a \{ p = 2 }", "")
+  steps = each(
+    "delete x.b @b",
+    "create x.a \{ p = 2 }",
+    "",
+    `create x.a {}`,
+    `create x.a { p = 1  q = 1 }`,
+    `create x.a { p = 1 } create x.b {}`,
+  )
   printed = script.parse("for inventory {inventory_file.fingerprint(before)} {steps} end")
   expect not rehearse(printed, declarations.parse(`x.a { p = 1 }`), before, fixed.parse(""))
 }
@@ -213,4 +220,38 @@ test "a resource that's referred to by a property, and not by its id, outlasts i
   next = each("", site.replace(`"a"`, `"b"`))
   expect last_log([site, next]).last_items(2)
     == ["deleted subnet.web @subnet-2", "deleted network.main @network-1"]
+}
+
+const sources = `x.a { p = 1 } x.b { p = 2 }`
+const copier = `y.c { image = 1  p = [x.a.p, x.b.p] }`
+
+fn with_copies(ids: Str) -> Text {
+  `x.a @a { p = 1 } x.b @b { p = 2 }` + "y.c @c \{ image = 1  p = [1, 2]  copies_from = {ids} }"
+}
+
+fn copies_lines(declared: Str, ids: Str) -> List<Text> {
+  compiled(declared, with_copies(ids), "x.image y.image")
+    .lines()
+    .filter_map(line => line.strip_prefix("  copies_from = "))
+}
+
+test "the order in copies_from isn't a change" {
+  expect compiled(sources + copier, with_copies("[@b, @a]")).starts_with("# No steps")
+  expect copies_lines(sources + copier.replace("1", "1  size = 2"), "[@b, @a]").is_empty()
+  expect copies_lines(sources + copier.replace("1", "2"), "[@b, @a]") == ["[@a, @b]"]
+}
+
+test "any other difference in copies_from is a change" {
+  ids = each("[@b]", "[@b, @b]", "[@b, @a, @b]", "[@b, @c]", `[@b, "a"]`, `[@b, "-${@a}"]`, "@b")
+  expect copies_lines(sources + copier, ids) == ["[@a, @b]  # was {ids}"]
+}
+
+test "a step that sets copies_from sorts it, and shows the order that it had" {
+  expect copies_lines(sources.replace("1", "1  image = 2") + copier, "[@b, @a]")
+    == ["[<x.a.id>, @b]  # was [@b, @a]"]
+}
+
+test "the order of any other list is a change" {
+  expect compiled(`x.a {} x.b { p = [x.a.id, x.b.id] }`, `x.a @a {} x.b @b { p = [@b, @a] }`)
+    .contains("p = [@a, @b]  # was [@b, @a]")
 }

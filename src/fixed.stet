@@ -3,7 +3,9 @@ import scan
 import ./syntax
 import ./values { Properties, copies_from }
 
-pub data Fixed { by_kind: Map<Text, Set<Text>> }
+pub type Fixed { pub readonly by_kind: Map<Text, Set<Text>> }
+  // The record of copies can't force a replacement.
+  claim every _, names in @by_kind { not names.has(copies_from) }
 
 pub fn parse(text: Str) -> Fixed {
   var input = syntax.start(text), by_kind = Map<Text, Set<Text>>()

@@ -1,4 +1,4 @@
-const no_fixed = Fixed { by_kind: Map() }
+const no_fixed = fixed.parse("")
 
 fn pointing_at(ids: [Id]) -> Properties<Id> {
   Map.of_pairs([("peers", :list(ids.map(id => :string([:link(id)]))))])

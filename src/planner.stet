@@ -97,7 +97,7 @@ pub fn plan(wanted: Layout, current: Layout, ids: Map<Address, Id>, fixed: Fixed
   }
 
   // There's nothing to do for an inventory that's as declared.
-  claim if wanted == current { succeeds and result.is_empty() }
+  claim if values.is_as_declared(wanted, current) { succeeds and result.is_empty() }
 
   planner = Planner {
     wanted,
@@ -284,7 +284,8 @@ fn Planner.changes(self, address: Address) -> Changes {
       value.mentions(target) == holds(@wanted, address, name, target)
     }
 
-    if before.get(name) != value or value.links().any(target => @replaced.has(target)) {
+    is_changed = not before.has(name) or values.is_change(name, before[name], value)
+    if is_changed or value.links().any(target => @replaced.has(target)) {
       changes[name] = :set(@with_handles(value))
     }
   }

@@ -80,7 +80,7 @@ pub spec fn can_keep_the_rest(
 pub fn find(wanted: Layout, current: Layout, fixed: Fixed) -> Replacements {
   // Nothing is replaced without a true reason.
   claim are_forced(wanted, current, fixed, result)
-  claim if wanted == current { result.is_empty() }
+  claim if values.is_as_declared(wanted, current) { result.is_empty() }
 
   // Whatever has a reason is replaced.
   claim every address: Address, name: Text {

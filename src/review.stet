@@ -124,7 +124,7 @@ fn old_values(step: Step, before: Properties<Id>, after: Properties<Address>) ->
   match step {
     :create(_, properties) => {
       for name, value in properties {
-        if previous(before, name) != value { remarks[name] = was(before, name) }
+        if is_changed(before, name, value) { remarks[name] = was(before, name) }
       }
 
       for name, _ in before {
@@ -132,7 +132,7 @@ fn old_values(step: Step, before: Properties<Id>, after: Properties<Address>) ->
       }
     }
     :update(_, _, changes) => for name, change in changes {
-      if change is :set(value) and previous(before, name) == value { continue }
+      if change is :set(value) and not is_changed(before, name, value) { continue }
       remarks[name] = was(before, name)
     }
     :delete(_, _) => {}
@@ -141,8 +141,9 @@ fn old_values(step: Step, before: Properties<Id>, after: Properties<Address>) ->
   remarks
 }
 
-fn previous(before: Properties<Id>, name: Str) -> Value<Handle>? {
-  (try before.get(name)).map_links(id => Handle.known(id))
+fn is_changed(before: Properties<Id>, name: Str, value: Value<Handle>) -> Bool {
+  previous = before.get(name) else return true
+  values.is_change(name, previous.map_links(id => Handle.known(id)), value)
 }
 
 fn was(before: Properties<Id>, name: Str) -> Text {

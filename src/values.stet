@@ -35,6 +35,45 @@ pub type Layout = Map<Address, Properties<Address>>
 // that one copies from, unless it holds them already, and keeps those from being deleted first.
 pub const copies_from = "copies_from"
 
+// The two are the same value for this property. `copies_from` is sorted by names, which may change,
+// so its order doesn't count. A declared one has no repeats, so its size and members settle it.
+pub spec fn is_same<L: Equal>(name: Str, a: Value<L>, b: Value<L>) -> Bool {
+  a == b
+    or (name == copies_from
+      and a is :list(first)
+      and b is :list(second)
+      and first.size == second.size
+      and every item: Item<L> { first.has(item) == second.has(item) })
+}
+
+// Returns whether `before` has to change for this property to have the value `after`.
+pub fn is_change<L: Key + Copy>(name: Str, before: Value<L>, after: Value<L>) -> Bool {
+  claim result == not is_same(name, before, after)
+
+  if before == after { return false }
+  if name == copies_from and before is :list(first) and after is :list(second) {
+    return first.size != second.size or Set.of(first) != Set.of(second)
+  }
+
+  true
+}
+
+// The two have the same resources and properties, and each property has the same value.
+pub spec fn is_as_declared(wanted: Layout, current: Layout) -> Bool {
+  (every address: Address { wanted.has(address) == current.has(address) })
+    and every address, properties in wanted { have_same_values(current[address], properties) }
+}
+
+pub spec fn have_same_values(before: Properties<Address>, after: Properties<Address>) -> Bool {
+  every name: Text {
+    if after.has(name) {
+      before.has(name) and is_same(name, before[name], after[name])
+    } else {
+      not before.has(name)
+    }
+  }
+}
+
 // This property of the holder has the target's id in it.
 pub spec fn holds(layout: Layout, holder: Address, name: Text, target: Address) -> Bool {
   layout.has(holder) and layout[holder].has(name) and layout[holder][name].mentions(target)

@@ -7,7 +7,9 @@ spec fn Planner.spares_kept(self, steps: [Planned]) -> Bool {
   }
 }
 
-spec fn Planner.is_settled(self) -> Bool { @wanted == @current and @replaced.is_empty() }
+spec fn Planner.is_settled(self) -> Bool {
+  values.is_as_declared(@wanted, @current) and @replaced.is_empty()
+}
 
 spec fn Planner.is_new(self, address: Address) -> Bool {
   @wanted.has(address) and not @is_kept(address)
