@@ -98,6 +98,10 @@ other in a cycle, a property that isn't fixed is set after the creates, or unset
 A cycle of fixed properties can't be created or deleted, so `plan` names it and stops. You may edit a
 script, and `apply` will still refuse a step that breaks a reference or changes a fixed property.
 
+A step such as `rename network.main @network-1 to network.prod` changes only that resource's name. You may
+put one anywhere, with a real id and not a placeholder, and later steps have to use the new name. It's
+refused if the kind would change, or if any resource has the new name at that point.
+
 ## How sure it is
 
 The proofs are about runs that don't panic. They start from what the files were read as, since the

@@ -9,15 +9,25 @@ pub data Resource { address: Address, properties: Properties<Id> }
 
 pub type Resources = Map<Id, Resource>
 
-pub type Refusal = missing(Id) | still_referred_to(referrer: Id) | fixed_property(Text) | out_of_ids
+pub type Refusal =
+  | missing(Id)
+  | still_referred_to(referrer: Id)
+  | fixed_property(Text)
+  | other_kind
+  | name_taken(by: Id)
+  | out_of_ids
 
 // For each resource, the ones that refer to it.
 type Referrers = Map<Id, Set<Id>>
+
+// The resources that have each address. An old resource and its replacement share one.
+type Occupants = Map<Address, List<Id>>
 
 pub type Inventory {
   pub readonly resources: Resources,
   pub readonly last_number: Int,  // The number in the latest id, so that none is given out again.
   referrers: Referrers,
+  occupants: Occupants,
 }
   // Whatever a resource refers to exists.
   claim every source: Id, target: Id {
@@ -25,6 +35,9 @@ pub type Inventory {
   }
   claim every source: Id, target: Id {
     is_listed(@referrers, source, target) == refers(@resources, source, target)
+  }
+  claim every id: Id, address: Address {
+    occupies(@occupants, id, address) == is_at(@resources, id, address)
   }
   claim every method { @last_number >= old @last_number }
 
@@ -57,6 +70,28 @@ fn unlist_referrer(edit referrers: Referrers, referrer: Id, targets: [Id]) {
   }
 }
 
+spec fn occupies(occupants: Occupants, id: Id, address: Address) -> Bool {
+  occupants.has(address) and occupants[address].has(id)
+}
+
+fn occupy(edit occupants: Occupants, newcomer: Id, place: Address) {
+  claim every id: Id, address: Address {
+    occupies(occupants, id, address)
+      == (occupies(old occupants, id, address) or (id == newcomer and address == place))
+  }
+
+  occupants.get_or_insert(place, []).push(newcomer)
+}
+
+fn vacate(edit occupants: Occupants, leaver: Id, place: Address) {
+  claim every id: Id, address: Address {
+    occupies(occupants, id, address)
+      == (occupies(old occupants, id, address) and not (id == leaver and address == place))
+  }
+
+  if edit occupants.get(place) is some(ids) { ids.retain(id => id != leaver) }
+}
+
 fn check_exist(resources: Resources, ids: [Id]) {
   claim succeeds == every id in ids { resources.has(id) }
 
@@ -70,19 +105,25 @@ pub fn Inventory.new(take resources: Resources, last_number: Int) -> Inventory {
     identical(result.resources, old resources) and result.last_number == last_number
   }
 
-  var referrers = Referrers()
+  var referrers = Referrers(), occupants = Occupants()
   for id, resource in resources {
     invariant every source: Id, target: Id {
       is_listed(referrers, source, target)
         == (not _rest.has(source) and refers(resources, source, target))
     }
 
+    invariant every done: Id, address: Address {
+      occupies(occupants, done, address)
+        == (not _rest.has(done) and is_at(resources, done, address))
+    }
+
     targets = links_in(resource.properties)
     check_exist(resources, targets)
     list_referrer(edit referrers, id, targets)
+    occupy(edit occupants, id, resource.address)
   }
 
-  Inventory { resources, last_number, referrers }
+  Inventory { resources, last_number, referrers, occupants }
 }
 
 pub fn Inventory.create(edit self, take resource: Resource) -> Id {
@@ -114,6 +155,7 @@ pub fn Inventory.create(edit self, take resource: Resource) -> Id {
     if @resources.has(id) { continue }
 
     list_referrer(edit @referrers, id, targets)
+    occupy(edit @occupants, id, resource.address)
     @resources[id] = resource
     return id
   }
@@ -168,7 +210,46 @@ pub fn Inventory.delete(edit self, id: Id) {
   }
 
   unlist_referrer(edit @referrers, id, links_in(resource.properties))
+  vacate(edit @occupants, id, resource.address)
   @resources.swap_remove(id)
+}
+
+pub fn Inventory.rename(edit self, id: Id, to: Address) {
+  claim succeeds
+    == ((old @resources).has(id)
+      and (old @resources)[id].address.kind == to.kind
+      and every other: Id { not is_at(old @resources, other, to) })
+
+  // Only that resource's name changes.
+  claim if succeeds {
+    is_at(@resources, id, to)
+      and identical(@resources[id].properties, (old @resources)[id].properties)
+  }
+
+  claim every other: Id {
+    other == id or identical(@resources.get(other), (old @resources).get(other))
+  }
+
+  claim @last_number == old @last_number
+  claim if fails { identical(@resources, old @resources) }
+
+  resource = @resources.get(id) else fail Refusal.missing(id)
+  if resource.address.kind != to.kind { fail Refusal.other_kind }
+  if @id_at(to) is some(other) { fail Refusal.name_taken(other) }
+
+  vacate(edit @occupants, id, resource.address)
+  occupy(edit @occupants, id, to)
+  @resources[id].address = to
+}
+
+// Returns the id of a resource that has this address.
+pub fn Inventory.id_at(self, address: Address) -> Id? {
+  claim if result is some(id) { is_at(@resources, id, address) }
+  claim if result is none {
+    every id: Id { not is_at(@resources, id, address) }
+  }
+
+  (try @occupants.get(address)).first()
 }
 
 // An old resource and its replacement share an address, so this can be false while a script runs.

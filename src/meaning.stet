@@ -4,7 +4,8 @@ import ./inventory { Resources, is_at, refers }
 import ./script { Changes, Handle, Step }
 import ./values { Address, Id, Properties, Value }
 
-// A moment between two steps. `created` has the id that each create so far gave out.
+// A moment between two steps. `created` has the id that each create so far gave out, under its
+// resource's latest name.
 pub spec data State { resources: Resources, created: Map<Address, Id> }
 
 pub spec fn stands_for(handle: Handle, created: Map<Address, Id>) -> Id? {
@@ -79,6 +80,19 @@ pub spec fn State.leads_to(self, next: State, step: Step, fixed: Fixed) -> Bool 
       and @differs_only_in(next, id)
       and identical(next.created, @created)
       and every other: Id { other == id or not refers(@resources, other, id) }
+    :rename(address, id, to) => is_at(@resources, id, address)
+      and to.kind == address.kind
+      and (every other: Id { not is_at(@resources, other, to) })
+      and is_at(next.resources, id, to)
+      and identical(next.resources[id].properties, @resources[id].properties)
+      and @differs_only_in(next, id)
+      and if @created.get(address) == id {
+        next.created.get(to) == id and not next.created.has(address) and every other: Address {
+          other == address or other == to or next.created.get(other) == @created.get(other)
+        }
+      } else {
+        identical(next.created, @created)
+      }
   }
 }
 

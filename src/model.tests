@@ -291,6 +291,11 @@ fn Cloud.run(edit self, steps: [Step], world: World) {
           (_, thing) => thing.properties.all((_, value) => not value.contains("{id}"))
         )
       }
+      :rename(address, id, to) => {
+        expect @things["{id}"].address == "{address}"
+        expect @things.all((_, thing) => thing.address != "{to}")
+        @things["{id}"].address = "{to}"
+      }
     }
   }
 }

@@ -17,7 +17,7 @@ spec fn writes(step: Step, handle: Handle) -> Bool {
   match step {
     :create(_, properties) => has_handle(properties, handle)
     :update(_, _, changes) => sets_handle(changes, handle)
-    :delete(_, _) => false
+    :delete(_, _) | :rename(_, _, _) => false
   }
 }
 

@@ -9,7 +9,7 @@ fn steps(before: Str, after: Str) -> List<Text> {
     names = match planned.step {
       :create(_, properties) => properties.keys()
       :update(_, _, changes) => changes.keys()
-      :delete(_, _) => List<Text>()
+      :delete(_, _) | :rename(_, _, _) => List<Text>()
     }
 
     "{planned.step.heading()} {names.join(",")}".trim_end()

@@ -135,7 +135,7 @@ fn old_values(step: Step, before: Properties<Id>, after: Properties<Address>) ->
       if change is :set(value) and not is_changed(before, name, value) { continue }
       remarks[name] = was(before, name)
     }
-    :delete(_, _) => {}
+    :delete(_, _) | :rename(_, _, _) => {}
   }
 
   remarks

@@ -130,6 +130,18 @@ fn Run.perform(edit self, step: Step, fixed: Fixed) -> Text {
       @inventory.delete(id)
       "deleted {address} {id}"
     }
+    :rename(address, id, to) => {
+      @check_address(id, address)
+      @inventory.rename(id, to)
+
+      // Later steps use the new name, even in a placeholder.
+      if @created.get(address) == id {
+        @created.swap_remove(address)
+        @created[to] = id
+      }
+
+      "renamed {address} {id} to {to}"
+    }
   }
 }
 
@@ -192,6 +204,8 @@ fn Run.describe(self, problem: Problem) -> Text {
     :refused(:missing(id)) => "no resource has the id {id}"
     :refused(:still_referred_to(id)) => "{@inventory.resources[id].address} {id} still refers to it"
     :refused(:fixed_property(name)) => "{name} can't be changed in place"
+    :refused(:other_kind) => "a resource's kind can't be changed"
+    :refused(:name_taken(id)) => "{id} has that name already"
     :refused(:out_of_ids) => Rejection.out_of_ids.text()
   }
 }

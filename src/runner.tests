@@ -66,6 +66,58 @@ test "a script that was edited can't break the rules" {
     == "the script would leave two resources named server.web"
 }
 
+test "a rename changes only the name" {
+  outcome = applied("rename network.main @network-1 to network.prod")
+  expect outcome.log == ["renamed network.main @network-1 to network.prod"]
+  expect inventory_file.text(outcome.inventory)
+    == inventory_file.text(inventory_file.parse(start.replace("network.main", "network.prod")))
+}
+
+test "a rename needs the right id and name, the same kind, and a name that's free" {
+  expect rejection("rename server.web @server-9 to server.app")
+    == "step 1, rename server.web @server-9 to server.app: no resource has the id @server-9"
+  expect rejection("rename server.db @server-2 to server.app")
+    == "step 1, rename server.db @server-2 to server.app: that id belongs to server.web"
+  expect rejection("rename server.web @server-2 to disk.web")
+    == "step 1, rename server.web @server-2 to disk.web: a resource's kind can't be changed"
+  expect rejection("rename server.web @server-2 to server.web")
+    == "step 1, rename server.web @server-2 to server.web: @server-2 has that name already"
+  expect rejection(`create server.app {} rename server.web @server-2 to server.app`)
+    == "step 2, rename server.web @server-2 to server.app: @server-3 has that name already"
+}
+
+test "a name is free only once every resource that had it is deleted or renamed" {
+  creates = `create server.web {} create server.app {}`
+  rename = "rename server.app @server-4 to server.web"
+  first = each("delete server.web @server-2", "rename server.web @server-2 to server.a")
+  second = each("delete server.web @server-3", "rename server.web @server-3 to server.b")
+  expect rejection("{creates} {first} {rename}")
+    == "step 4, {rename}: @server-3 has that name already"
+  expect rejection("{creates} {second} {rename}")
+    == "step 4, {rename}: @server-2 has that name already"
+  expect rejection("{creates} {first} {second} {rename}") == "accepted"
+}
+
+test "steps after a rename have to use the new name" {
+  rename = "rename server.web @server-2 to server.app"
+  step = each(`update server.~ @server-2 { ttl = 6 }`, "delete server.~ @server-2")
+  expect rejection("{rename} {step.replace("~", "app")}") == "accepted"
+  expect rejection("{rename} {step.replace("~", "web")}").ends_with("that id belongs to server.app")
+}
+
+test "a placeholder takes a new name only if its own resource does" {
+  create = `create server.web {}`
+  new = "{create} rename server.web @server-3 to server.app"
+  expect applied(new + ` update server.app <server.app.id> {}`).log[2]
+    == "updated server.app @server-3"
+  expect rejection(new + ` create x.a { p = <server.web.id> }`)
+    == "step 3, create x.a: no earlier step creates server.web"
+
+  existing = "{create} rename server.web @server-2 to server.app"
+  expect applied(existing + ` update server.web <server.web.id> {}`).log[2]
+    == "updated server.web @server-3"
+}
+
 test "a script for another inventory is refused" {
   other = Script { fingerprint: inventory_file.fingerprint(inventory_file.parse("")), steps: [] }
   expect apply(other, inventory_file.parse(start), fixed.parse("")) fails :stale

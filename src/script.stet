@@ -23,6 +23,7 @@ pub type Step =
   | create(address: Address, properties: Properties<Handle>)
   | update(address: Address, target: Handle, changes: Changes)
   | delete(address: Address, id: Id)
+  | rename(address: Address, id: Id, to: Address)
 
 // The fingerprint is that of the inventory which the steps were planned for.
 pub data Script { fingerprint: Text, steps: List<Step> }
@@ -30,13 +31,14 @@ pub data Script { fingerprint: Text, steps: List<Step> }
 pub spec fn Step.created_or_deleted(self) -> Address? {
   match self {
     :create(address, _) | :delete(address, _) => address
-    :update(_, _, _) => none
+    :update(_, _, _) | :rename(_, _, _) => none
   }
 }
 
 pub fn Step.address(self) -> Address {
   match self {
     :create(address, _) | :update(address, _, _) | :delete(address, _) => address
+    :rename(address, _, _) => address
   }
 }
 
@@ -45,6 +47,7 @@ pub fn Step.heading(self) -> Text {
     :create(address, _) => "create {address}"
     :update(address, target, _) => "update {address} {target}"
     :delete(address, id) => "delete {address} {id}"
+    :rename(address, id, to) => "rename {address} {id} to {to}"
   }
 }
 
@@ -58,7 +61,7 @@ fn step_text(step: Step, remarks: Remarks) -> Text {
     :update(_, _, changes) => changes.map((name, change) => {
       (name, if change is :set(value) { syntax.value_text(value) } else { "unset" })
     })
-    :delete(_, _) => return "{above}{step.heading()}\n"
+    :delete(_, _) | :rename(_, _, _) => return "{above}{step.heading()}\n"
   }
 
   var unused = copy remarks.beside, lines = List<Text>()
@@ -104,8 +107,13 @@ fn read_step(edit input: Scanner) -> Step {
   } else if syntax.eat_keyword(edit input, "delete") {
     address = syntax.read_address(edit input)
     :delete(address, syntax.read_id(edit input))
+  } else if syntax.eat_keyword(edit input, "rename") {
+    address = syntax.read_address(edit input)
+    id = syntax.read_id(edit input)
+    if not syntax.eat_keyword(edit input, "to") { fail input.error("expected `to` and a new name") }
+    :rename(address, id, syntax.read_address(edit input))
   } else {
-    fail input.error("expected create, update, delete or end")
+    fail input.error("expected create, update, delete, rename or end")
   }
 }
 

@@ -33,6 +33,14 @@ test "remarks are printed as comments, and don't change the steps" {
   expect parse(text) == parse(sample)
 }
 
+test "a rename has a real id and a new name, which may look like keywords" {
+  text = "for inventory 0\n\nrename to.to @to to to.end\n\nend\n"
+  expect parse(text).text(_ => Remarks {}) == text
+
+  step = each("x.a <x.a.id> to x.b", "x.a to x.b", "x.a @a x.b", "x.a @a to", "x.a @a to x.b \{}")
+  expect parse("for inventory 0 rename {step} end") fails scan.ParseError { .. }
+}
+
 test "a script that's cut short anywhere is refused" {
   for size in 0..sample.trim_end().size {
     expect parse(sample[..size]) fails scan.ParseError { .. }
