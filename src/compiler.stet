@@ -1,4 +1,5 @@
 // Compiles declarations to the text of a script, which is rehearsed before anyone sees it.
+import ./declarations { Declarations }
 import ./fixed { Fixed }
 import ./inventory { Inventory, descriptions_agree, has_unique_addresses }
 import ./inventory_file
@@ -8,12 +9,12 @@ import ./runner
 import ./script { Script }
 import ./values { Layout, is_as_declared }
 
-pub fn compile(wanted: Layout, inventory: Inventory, fixed: Fixed) -> Text {
-  proved require values.is_closed(wanted), has_unique_addresses(inventory.resources)
+pub fn compile(declared: Declarations, inventory: Inventory, fixed: Fixed) -> Text {
+  proved require values.is_closed(declared.layout), has_unique_addresses(inventory.resources)
 
   // The script, just as it's printed, has the planner's steps, so their claims hold of it.
   claim if succeeds {
-    planner.plan(wanted, inventory.layout(), inventory.ids(), fixed) returns plan
+    planner.plan(declared.layout, inventory.layout(), inventory.ids(), fixed) returns plan
       and script.parse(result) returns printed
       and printed.steps == plan.map(planned => planned.step)
   }
@@ -22,14 +23,15 @@ pub fn compile(wanted: Layout, inventory: Inventory, fixed: Fixed) -> Text {
   claim if succeeds {
     script.parse(result) returns printed
       and runner.apply(printed, inventory, fixed) returns outcome
-      and is_as_declared(wanted, outcome.inventory.layout())
+      and is_as_declared(declared.layout, outcome.inventory.layout())
   }
 
   // It has no steps if the inventory is as declared.
-  claim if is_as_declared(wanted, inventory.layout()) {
+  claim if is_as_declared(declared.layout, inventory.layout()) {
     succeeds and script.parse(result).steps.is_empty()
   }
 
+  wanted = declared.layout
   plan = planner.plan(wanted, inventory.layout(), inventory.ids(), fixed)
   text = review.text(plan, wanted, inventory, fixed)
   printed = read_back(text, plan) else panic("the script doesn't say what was planned")
@@ -88,19 +90,19 @@ fn matches(wanted: Layout, current: Layout) -> Bool {
 // Planning again after a successful application produces no steps. This follows the text of the
 // script and of the inventory's file from one command to the next.
 // - It rests on the checks that `compile` and `inventory_file.checked_text` make on every call.
-pub proof fn planning_again_gives_no_steps(wanted: Layout, contents: Str, fixed: Fixed) {
-  require values.is_closed(wanted)
+pub proof fn planning_again_gives_no_steps(declared: Declarations, contents: Str, fixed: Fixed) {
+  require values.is_closed(declared.layout)
   claim if inventory_file.parse(contents) returns before
-      and compile(wanted, before, fixed) returns text
+      and compile(declared, before, fixed) returns text
       and script.parse(text) returns printed
       and runner.apply_to_file(printed, contents, fixed) returns applied {
     inventory_file.parse(applied.contents) returns after
-      and is_as_declared(wanted, after.layout())
-      and if compile(wanted, after, fixed) returns again { script.parse(again).steps.is_empty() }
+      and is_as_declared(declared.layout, after.layout())
+      and if compile(declared, after, fixed) returns again { script.parse(again).steps.is_empty() }
   }
 
   if inventory_file.parse(contents) returns before
-      and compile(wanted, before, fixed) returns text
+      and compile(declared, before, fixed) returns text
       and script.parse(text) returns printed
       and runner.apply_to_file(printed, contents, fixed) returns applied {
     outcome = runner.apply(printed, before, fixed)

@@ -1,4 +1,3 @@
-import ./declarations
 import ./inventory_file
 
 const list = "network.cidr subnet.network"
@@ -192,11 +191,11 @@ test "a rehearsal notices a script that's refused, wrong or incomplete" {
     `create x.a { p = 1 } create x.b {}`,
   )
   printed = script.parse("for inventory {inventory_file.fingerprint(before)} {steps} end")
-  expect not rehearse(printed, declarations.parse(`x.a { p = 1 }`), before, fixed.parse(""))
+  expect not rehearse(printed, declarations.parse(`x.a { p = 1 }`).layout, before, fixed.parse(""))
 }
 
 test "reading back notices a script that's unreadable, or isn't the plan" {
-  plan = planner.plan(declarations.parse(`x.a { p = 1 }`), Map(), Map(), fixed.parse(""))
+  plan = planner.plan(declarations.parse(`x.a { p = 1 }`).layout, Map(), Map(), fixed.parse(""))
   expect read_back(`for inventory 0 create x.a { p = 1 } end`, plan) is not none
 
   steps = each("create", "", `create x.a { p = "1" }`, `create x.a { p = 1 } delete x.a @a`)

@@ -1,6 +1,6 @@
 // Reads the declarations, and follows each reference until only ids are left to be filled in.
 //
-//     subnet.web {
+//     subnet.web was subnet.www {
 //       network = network.main.id
 //       name = "${network.main.name}-web"
 //     }
@@ -22,13 +22,18 @@ data Reference { target: Slot, offset: Size }
 type Declared = Map<Address, Properties<Reference>>
 type Resolved = Map<Slot, Value<Address>>
 
-// Apart from cycles, each resource comes after those that it names.
-pub fn parse(text: Str) -> Layout {
-  claim if succeeds { values.is_closed(result) }
+// What each declaration lists after `was`, if it has one.
+pub type FormerNames = Map<Address, List<Address>>
+
+// Apart from cycles, the layout has each resource after those that it names.
+pub data Declarations { layout: Layout, former_names: FormerNames = Map() }
+
+pub fn parse(text: Str) -> Declarations {
+  claim if succeeds { values.is_closed(result.layout) }
 
   var source = syntax.start(text)
-  declared = read_declarations(edit source)
-  layout_of(declared, resolve_all(declared, source))
+  (declared, former_names) = read_declarations(edit source)
+  Declarations { layout: layout_of(declared, resolve_all(declared, source)), former_names }
 }
 
 spec fn names_only_declared(value: Value<Reference>, declared: Declared) -> Bool {
@@ -179,19 +184,58 @@ spec fn links_are_from(layout: Layout, declared: Declared, resolved: Resolved) -
   }
 }
 
-fn read_declarations(edit input: Scanner) -> Declared {
-  var declared = Declared()
+fn read_declarations(edit input: Scanner) -> (Declared, FormerNames) {
+  var declared = Declared(), former_names = FormerNames(), listed_at = Map<Address, Size>()
   while input.skip_to_token() is not none {
     start = input.offset()
     address = syntax.read_address(edit input)
     if declared.has(address) { fail input.error_at(start, "{address} is declared twice") }
+    if syntax.eat_keyword(edit input, "was") {
+      former_names[address] = read_former_names(edit input, address, edit listed_at)
+    }
+
     declared[address] = syntax.read_properties(edit input, (edit rest) => read_reference(edit rest))
     if declared[address].has(copies_from) {
       fail input.error_at(start, "{copies_from} can't be set: it's worked out from the references")
     }
   }
 
-  declared
+  // So no rename has to wait for another to free its new name.
+  for name, offset in listed_at {
+    if former_names.has(name) {
+      fail input.error_at(offset, "{name} is a former name, so it can't have a `was` of its own")
+    }
+  }
+
+  (declared, former_names)
+}
+
+// `listed_at` has the offset of each former name in the file so far.
+fn read_former_names(
+  edit input: Scanner,
+  present: Address,
+  edit listed_at: Map<Address, Size>,
+) -> List<Address> {
+  var names = List<Address>()
+  loop {
+    start = syntax.next_offset(edit input)
+    name = syntax.read_address(edit input, "a former name, as in server.web")
+    if name.kind != present.kind {
+      fail input.error_at(start, "{name} isn't of the same kind as {present}")
+    }
+
+    if name == present {
+      fail input.error_at(start, "{name} can't be its own former name")
+    }
+
+    if listed_at.has(name) {
+      fail input.error_at(start, "{name} is listed twice as a former name")
+    }
+
+    listed_at[name] = start
+    names.push(name)
+    if not input.eat_token(",") { return names }
+  }
 }
 
 fn read_reference(edit input: Scanner) -> Reference {

@@ -4,14 +4,14 @@ fn resolved_value(value: Str) -> Text {
     "x.a \{ value = {value} }"
       + `x.b { port = 80  open = true  name = x.c.name  peer = x.c.id  tags = ["t", x.c.id] }`
       + `x.c { name = "c"  empty = ""  url = "http://${x.c.id}/" }`
-  )
+  ).layout
 
   syntax.value_text(layout[Address { kind: "x", name: "a" }]["value"])
 }
 
 // Returns a line for each resource.
 fn resolved_properties(text: Str) -> List<Text> {
-  parse(text).map((_, properties) => {
+  parse(text).layout.map((_, properties) => {
     properties.map((name, value) => "{name}={syntax.value_text(value)}").join(" ")
   })
 }
@@ -49,7 +49,7 @@ test "each source of a copy is recorded once, unless its id is held or it's the 
 }
 
 test "a resource comes after one that it copies from" {
-  expect parse(`x.a { p = x.c.p } x.b {} x.c { p = 1 }`).keys().map(address => address.name)
+  expect parse(`x.a { p = x.c.p } x.b {} x.c { p = 1 }`).layout.keys().map(address => address.name)
     == ["b", "c", "a"]
 }
 
@@ -68,4 +68,31 @@ test "a mistake is reported where it is" {
   expect mistake(`x.a { copies_from = [] }`)
     == "1:1: copies_from can't be set: it's worked out from the references"
   expect mistake(`server web {}`) == "1:1: expected a resource, as in server.web"
+}
+
+fn former_names_in(text: Str) -> List<Text> {
+  parse(text).former_names
+    .map((present, names) => "{present}: {names.map(name => "{name}").join(" ")}")
+}
+
+test "former names are listed with commas, and don't change what's declared" {
+  text = "x.a was x.b,x.c , # or\n x.d \{ p = x.b.p } x.b \{ p = 1 } was.was was was.a\{}"
+  expect former_names_in(text) == ["x.a: x.b x.c x.d", "was.was: was.a"]
+  expect parse(text).layout == parse(`x.a { p = x.b.p } x.b { p = 1 } was.was {}`).layout
+}
+
+test "a mistake in a former name is reported where that name is" {
+  expect mistake(`x.a was x.b, y.c {}`) == "1:14: y.c isn't of the same kind as x.a"
+  expect mistake(`x.a was x.b, x.a {}`) == "1:14: x.a can't be its own former name"
+  expect mistake(`x.a was x.b, x.b {}`) == "1:14: x.b is listed twice as a former name"
+  expect mistake("x.a was x.b \{}\nx.c was x.b \{}") == "2:9: x.b is listed twice as a former name"
+  expect mistake(`x.a was {}`) == "1:9: expected a former name, as in server.web"
+  expect mistake(`x.a was x.b, {}`) == "1:14: expected a former name, as in server.web"
+  expect mistake(`x.a was x.b { p = x.b.id }`) == "1:19: x.b isn't declared"
+}
+
+test "a former name can't be declared again with a `was`, before it's listed or after" {
+  message = "x.b is a former name, so it can't have a `was` of its own"
+  expect mistake("x.a was x.b \{}\nx.b was {each("x.a", "x.c")} \{}") == "1:9: {message}"
+  expect mistake("x.b was x.c \{}\nx.a was x.b \{}") == "2:9: {message}"
 }

@@ -26,7 +26,7 @@ test "an inventory is written as it was read" {
 test "an inventory's layout is that of the declarations which would build it" {
   declared = `network.main {}`
     + `server.web { network = network.main.id  ports = [80, 443]  url = "http://${server.web.id}/" }`
-  expect parse(sample).layout() == declarations.parse(declared)
+  expect parse(sample).layout() == declarations.parse(declared).layout
   expect parse(sample).ids().map((address, id) => "{address} {id}")
     == ["network.main @net-a1", "server.web @server-4"]
 }

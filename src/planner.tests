@@ -2,10 +2,10 @@ import ./declarations
 
 // Plans from one set of declarations to another. An existing resource's id is its name.
 fn steps(before: Str, after: Str) -> List<Text> {
-  current = declarations.parse(before)
+  current = declarations.parse(before).layout
   ids = Map.of(current.keys(), address => (address, Id { word: address.name }))
   list = fixed.parse("x.fixed x.zone")
-  plan(declarations.parse(after), current, ids, list).map(planned => {
+  plan(declarations.parse(after).layout, current, ids, list).map(planned => {
     names = match planned.step {
       :create(_, properties) => properties.keys()
       :update(_, _, changes) => changes.keys()

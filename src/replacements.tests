@@ -12,7 +12,8 @@ const stack = """
 fn reasons(before: Str, after: Str) -> List<Text> {
   list =
     fixed.parse("network.cidr subnet.network server.subnet server.hostname record.zone x.p x.q")
-  find(declarations.parse(after), declarations.parse(before), list).map((address, reason) => {
+  (wanted, current) = (declarations.parse(after).layout, declarations.parse(before).layout)
+  find(wanted, current, list).map((address, reason) => {
     match reason.cause {
       :changes => "{address}: {reason.property}"
       :needs_new_id(target) => "{address}: {reason.property} needs {target}"

@@ -1,7 +1,7 @@
 // A script or an inventory that doesn't read back stops the program, so these tests look for one.
 // They use any text and any number, and names that could be taken for something else.
 import ./compiler
-import ./declarations
+import ./declarations { Declarations }
 import ./fixed
 import ./inventory_file
 import ./runner
@@ -69,7 +69,7 @@ fn as_inventory(site: Site, last_number: i8) -> Text {
 }
 
 test "any site reads back, as declarations and as an inventory" (site: Site, last_number: i8) {
-  expect declarations.parse(as_declarations(site)) == layout_of(site)
+  expect declarations.parse(as_declarations(site)).layout == layout_of(site)
 
   inventory = inventory_file.parse(as_inventory(site, last_number))
   expect inventory.layout() == layout_of(site)
@@ -85,10 +85,11 @@ test "any site can be changed to any other, and then needs no steps" (
 ) {
   contents = as_inventory(from, last_number)
   list = fixed.parse("")
-  text = compiler.compile(layout_of(to), inventory_file.parse(contents), list)
+  declared = Declarations { layout: layout_of(to) }
+  text = compiler.compile(declared, inventory_file.parse(contents), list)
   after = inventory_file.parse(runner.apply_to_file(script.parse(text), contents, list).contents)
   expect after.layout() == layout_of(to)
-  expect script.parse(compiler.compile(layout_of(to), after, list)).steps.is_empty()
+  expect script.parse(compiler.compile(declared, after, list)).steps.is_empty()
 }
 
 fn property_lines(text: Str) -> List<Text> {
