@@ -4,6 +4,7 @@ import ./fixed { Fixed }
 import ./inventory { Inventory, descriptions_agree, has_unique_addresses }
 import ./inventory_file
 import ./planner { Planned }
+import ./renames { Rename }
 import ./review
 import ./runner
 import ./script { Script }
@@ -12,11 +13,14 @@ import ./values { Layout, is_as_declared }
 pub fn compile(declared: Declarations, inventory: Inventory, fixed: Fixed) -> Text {
   proved require values.is_closed(declared.layout), has_unique_addresses(inventory.resources)
 
-  // The script, just as it's printed, has the planner's steps, so their claims hold of it.
+  // The script, just as it's printed, has the renames and then the planner's steps, so their claims
+  // hold of it.
   claim if succeeds {
-    planner.plan(declared.layout, inventory.layout(), inventory.ids(), fixed) returns plan
+    spec found = renames.find(declared, inventory)
+    spec renamed = renames.applied(inventory, found)
+    planner.plan(declared.layout, renamed.layout(), renamed.ids(), fixed) returns rest
       and script.parse(result) returns printed
-      and printed.steps == plan.map(planned => planned.step)
+      and printed.steps == (rename_steps(found) + rest).map(planned => planned.step)
   }
 
   // It's accepted, and leads to what was declared.
@@ -26,20 +30,35 @@ pub fn compile(declared: Declarations, inventory: Inventory, fixed: Fixed) -> Te
       and is_as_declared(declared.layout, outcome.inventory.layout())
   }
 
+  // It has only the renames if nothing but names differs.
+  claim if renames.find(declared, inventory) returns found
+      and is_as_declared(declared.layout, renames.applied(inventory, found).layout()) {
+    succeeds and every step in script.parse(result).steps { step is :rename(_, _, _) }
+  }
+
   // It has no steps if the inventory is as declared.
   claim if is_as_declared(declared.layout, inventory.layout()) {
     succeeds and script.parse(result).steps.is_empty()
   }
 
   wanted = declared.layout
-  plan = planner.plan(wanted, inventory.layout(), inventory.ids(), fixed)
-  text = review.text(plan, wanted, inventory, fixed)
+  found = renames.find(declared, inventory)
+  renamed = renames.applied(inventory, found)
+  plan = rename_steps(found) + planner.plan(wanted, renamed.layout(), renamed.ids(), fixed)
+  text = review.text(plan, inventory_file.fingerprint(inventory), wanted, renamed, fixed)
   printed = read_back(text, plan) else panic("the script doesn't say what was planned")
   if not rehearse(printed, wanted, inventory, fixed) {
     panic("the plan doesn't do what was declared")
   }
 
   text
+}
+
+fn rename_steps(found: [Rename]) -> List<Planned> {
+  found.map(rename => Planned {
+    step: :rename(rename.from, rename.id, rename.to),
+    purpose: :rename(rename.to),
+  })
 }
 
 // Returns the script in this text, if it has just the plan's steps.
@@ -89,16 +108,22 @@ fn matches(wanted: Layout, current: Layout) -> Bool {
 
 // Planning again after a successful application produces no steps. This follows the text of the
 // script and of the inventory's file from one command to the next.
+// - The second plan may have any former names, so `was` can be left in or taken out.
 // - It rests on the checks that `compile` and `inventory_file.checked_text` make on every call.
-pub proof fn planning_again_gives_no_steps(declared: Declarations, contents: Str, fixed: Fixed) {
-  require values.is_closed(declared.layout)
+pub proof fn planning_again_gives_no_steps(
+  declared: Declarations,
+  later: Declarations,
+  contents: Str,
+  fixed: Fixed,
+) {
+  require values.is_closed(declared.layout), identical(later.layout, declared.layout)
   claim if inventory_file.parse(contents) returns before
       and compile(declared, before, fixed) returns text
       and script.parse(text) returns printed
       and runner.apply_to_file(printed, contents, fixed) returns applied {
     inventory_file.parse(applied.contents) returns after
       and is_as_declared(declared.layout, after.layout())
-      and if compile(declared, after, fixed) returns again { script.parse(again).steps.is_empty() }
+      and if compile(later, after, fixed) returns again { script.parse(again).steps.is_empty() }
   }
 
   if inventory_file.parse(contents) returns before

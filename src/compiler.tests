@@ -254,3 +254,30 @@ test "the order of any other list is a change" {
   expect compiled(`x.a {} x.b { p = [x.a.id, x.b.id] }`, `x.a @a {} x.b @b { p = [@b, @a] }`)
     .contains("p = [@a, @b]  # was [@b, @a]")
 }
+
+test "a rename that makes copies_from sort differently is the only step" {
+  declared = `x.z was x.a { p = 1 } x.b { p = 2 }` + copier.replace("x.a", "x.z")
+  expect compiled(declared, with_copies("[@a, @b]")) == """
+    # 1 to rename, 0 to add, 0 to change in place, 0 to replace and 0 to remove, in 1 step.
+
+    # Rename x.a to x.z.
+    rename x.a @a to x.z
+
+    end
+    """
+}
+
+test "after the renames, a script is as if the inventory had the new names" {
+  declared = """
+    network.z was network.a \{ cidr = "b" }
+    subnet.z was subnet.a \{ network = network.z.id }
+    subnet.m \{ network = network.z.id  note = "n" }
+    """
+  existing = `network.~ @n { cidr = "a" } subnet.~ @s { network = @n } subnet.m @m { network = @n }`
+  renaming = compiled(declared, existing.replace("~", "a")).lines()
+  plain = compiled(declared, existing.replace("~", "z")).lines()
+  expect renaming[1]
+    == "# Warning: subnet.m.note has n as plain text, and that network.z is deleted below."
+  expect renaming[4] == "rename network.a @n to network.z"
+  expect renaming[8..] == plain[2..]
+}

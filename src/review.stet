@@ -6,16 +6,19 @@ import ./slips
 import ./syntax
 import ./values { Address, Id, Layout, Properties, Value }
 import ./inventory { Inventory, has_unique_addresses }
-import ./inventory_file
 
-pub fn text(plan: [Planned], wanted: Layout, inventory: Inventory, fixed: Fixed) -> Text {
+// `inventory` has the new names already, but the fingerprint is from before any step.
+pub fn text(
+  plan: [Planned],
+  fingerprint: Str,
+  wanted: Layout,
+  inventory: Inventory,
+  fixed: Fixed,
+) -> Text {
   proved require has_unique_addresses(inventory.resources)
 
   ids = inventory.ids()
-  script = Script {
-    fingerprint: inventory_file.fingerprint(inventory),
-    steps: plan.map(planned => planned.step),
-  }
+  script = Script { fingerprint, steps: plan.map(planned => planned.step) }
 
   body = script.text(at => {
     address = plan[at].step.address()
@@ -87,11 +90,13 @@ fn unused_entries(fixed: Fixed, wanted: Layout, inventory: Inventory) -> List<Te
 fn summary(plan: [Planned]) -> Text {
   if plan.is_empty() { return "No steps: the inventory is as declared." }
 
+  renamed = plan.count(planned => planned.purpose is :rename(_))
   added = plan.count(planned => planned.purpose is :add)
   changed = plan.count(planned => planned.purpose is :change)
   replaced = plan.count(planned => planned.purpose is :replace(_))
   removed = plan.count(planned => planned.purpose is :remove)
-  "{added.with_commas()} to add, {changed.with_commas()} to change in place, "
+  start = if renamed == 0 { "" } else { "{renamed.with_commas()} to rename, " }
+  "{start}{added.with_commas()} to add, {changed.with_commas()} to change in place, "
     + "{replaced.with_commas()} to replace and {removed.with_commas()} to remove, "
     + "in {plan.size.with_noun("step", "steps")}."
 }
@@ -99,6 +104,7 @@ fn summary(plan: [Planned]) -> Text {
 fn explanation(planned: Planned, wanted: Layout) -> Text {
   address = planned.step.address()
   why = match planned.purpose {
+    :rename(to) => "Rename {address} to {to}."
     :add => "Add {address}."
     :replace(reason) => match reason.cause {
       :changes => "Replace {address}: {reason.property} is fixed, and changes."
