@@ -1,10 +1,12 @@
 // Runs histories of edits through the compiler, and judges each script against a slow model that's
 // written from SPEC.md. The model keeps values as plain text, and finds references by searching it.
+import arrays
 import ./compiler
 import ./declarations
 import ./fixed
 import ./inventory_file
 import ./planner
+import ./renames
 import ./runner
 import ./script { Step }
 import ./syntax
@@ -20,6 +22,28 @@ type Kind = server | network
 fn kind_of(node: Int) -> Kind { Kind.all[node % 2] }
 
 fn address_of(node: Int) -> Text { "{kind_of(node).name}.n{node / 2}" }
+
+// These sort the other way round.
+fn old_address_of(node: Int) -> Text { "{kind_of(node).name}.{if node < 2 { "z" } else { "a" }}" }
+
+type Naming =
+  | plain       // It has no `was`.
+  | listed      // Its `was` lists its old address.
+  | due         // So does this, and the inventory has it there.
+  | takes_over  // It also lists the other node of its kind, unless that has a `was` too.
+
+type Namings = [Naming; node_count]
+
+const no_was: Namings = [:plain; node_count]
+
+fn former_names(node: Int, namings: Namings) -> List<Text> {
+  other = (node + 2) % node_count
+  match namings[node] {
+    :plain => []
+    :takes_over if namings[other] == :plain => [address_of(other), old_address_of(node)]
+    else => [old_address_of(node)]
+  }
+}
 
 // Most of the texts look like something else: a number, a flag, an id, a reference or a comment.
 table Constant | spelling: Str {
@@ -163,10 +187,12 @@ fn World.properties(self, node: Int, ids: [Text]) -> Map<Text, Text> {
   properties
 }
 
-fn World.source(self) -> Text {
+fn World.source(self, namings: Namings) -> Text {
   var text = ""
   for node in @nodes() {
-    text.add("{address_of(node)} \{\n")
+    text.add(address_of(node))
+    if namings[node] != :plain { text.add(" was {former_names(node, namings).join(", ")}") }
+    text.add(" \{\n")
     for property, expression in @expressions[node] {
       if @value(node, property) is not none { text.add("p{property} = {expression.source()}\n") }
     }
@@ -208,6 +234,49 @@ data Cloud { things: Map<Text, Thing> = Map(), last_id: Int = 1000 }
 
 fn Cloud.id_of(self, node: Int) -> Text {
   @things.keys().first_where(id => @things[id].address == address_of(node)) else "unknown{node}"
+}
+
+fn ids_in(list: Str) -> List<Text> {
+  list.trim_chars(ascii_set("[]")).split_text(", ").map(id => "{id}")
+}
+
+// Makes it as if the nodes that are due had been built under their old addresses.
+fn Cloud.backdate(edit self, namings: Namings) {
+  for node, naming in namings {
+    id = @id_of(node)
+    if naming == :due and @things.has(id) { @things[id].address = old_address_of(node) }
+  }
+
+  for id in @things.keys() {
+    sources = @things[id].properties.get("copies_from") else continue
+    sorted = ids_in(sources).sorted_by(source => @things[source].address)
+    @things[id].properties["copies_from"] = "[{sorted.join(", ")}]"
+  }
+}
+
+// Returns the ids that a node's `was` finds.
+fn Cloud.found(self, node: Int, world: World, namings: Namings) -> List<Text> {
+  former = former_names(node, namings)
+  declared = world.nodes().map(other => address_of(other))
+  first = @things.filter((_, thing) => {
+    thing.address == address_of(node)
+      or (former.has(thing.address) and not declared.has(thing.address))
+  })
+
+  if not first.is_empty() { return first.keys() }
+  @things.filter((_, thing) => former.has(thing.address)).keys()
+}
+
+// What a node should come to. If its `copies_from` has the right ids, they stay in their order.
+fn Cloud.expected(self, node: Int, world: World, ids: [Text]) -> Thing {
+  var thing = world.thing(node, ids)
+  if @things.get(ids[node])?.properties.get("copies_from") is some(had)
+      and thing.properties.get("copies_from") is some(declared)
+      and ids_in(had).sorted() == ids_in(declared).sorted() {
+    thing.properties["copies_from"] = had
+  }
+
+  thing
 }
 
 // The id that each node will have, or "unknownN" if it has to be created first.
@@ -309,15 +378,16 @@ fn Cloud.text(self) -> Text {
 }
 
 // How the script has to begin, since a reviewer may go by these counts alone.
-fn summary(world: World, cloud: Cloud, ids: [Text]) -> Text {
+fn summary(world: World, cloud: Cloud, ids: [Text], renamed: Int) -> Text {
   existing = world.nodes().filter(node => cloud.things.has(cloud.id_of(node)))
   kept = existing.filter(node => cloud.things.has(ids[node]))
   added = world.nodes().size - existing.size
-  changed = kept.count(node => cloud.things[ids[node]] != world.thing(node, ids))
+  changed = kept.count(node => cloud.things[ids[node]] != cloud.expected(node, world, ids))
   replaced = existing.size - kept.size
   removed = cloud.things.size - existing.size
-  if added + changed + replaced + removed == 0 { return "# No steps" }
-  "# {added} to add, {changed} to change in place, {replaced} to replace and {removed} to remove"
+  if renamed + added + changed + replaced + removed == 0 { return "# No steps" }
+  start = if renamed == 0 { "#" } else { "# {renamed} to rename," }
+  "{start} {added} to add, {changed} to change in place, {replaced} to replace and {removed} to remove"
 }
 
 // Of the names here, two are one slip apart just if they differ only in the digit that ends them.
@@ -349,22 +419,39 @@ fn misspelling_warnings(world: World, cloud: Cloud, ids: [Text], steps: [Step]) 
   lines.sorted()
 }
 
-fn check_change(world: World, edit cloud: Cloud) {
-  wanted = declarations.parse(world.source())
+fn check_change(world: World, edit cloud: Cloud, namings: Namings = no_was) {
+  cloud.backdate(namings)
+  wanted = declarations.parse(world.source(namings))
   list = fixed.parse(world.fixed_list().join("\n"))
   before = inventory_file.parse(cloud.text())
-  survivors = surviving_ids(world, cloud)
-  if is_impossible(world, cloud, survivors) {
+
+  var renamed = copy cloud, first_steps = List<Text>()
+  for node in world.nodes().sorted_by(node => address_of(node)) {
+    found = cloud.found(node, world, namings)
+    if found.size > 1 {
+      expect compiler.compile(wanted, before, list) fails renames.Ambiguous { .. }
+      return
+    }
+
+    if found.first() is some(id) and cloud.things[id].address != address_of(node) {
+      first_steps.push("rename {cloud.things[id].address} {id} to {address_of(node)}")
+      renamed.things[id].address = address_of(node)
+    }
+  }
+
+  survivors = surviving_ids(world, renamed)
+  if is_impossible(world, renamed, survivors) {
     expect compiler.compile(wanted, before, list) fails planner.Impossible(_)
     return
   }
 
   text = compiler.compile(wanted, before, list)
-  expect text.starts_with(summary(world, cloud, survivors))
+  expect text.starts_with(summary(world, renamed, survivors, first_steps.size))
 
   planned = script.parse(text)
+  expect planned.steps.first_items(first_steps.size).map(step => step.heading()) == first_steps
   expect text.lines().filter(line => line.contains("fixed list")).join("\n")
-    == misspelling_warnings(world, cloud, survivors, planned.steps).join("\n")
+    == misspelling_warnings(world, renamed, survivors, planned.steps).join("\n")
   cloud.run(planned.steps, world)
 
   // Exactly the resources that could survive did, and everything is as declared.
@@ -378,21 +465,23 @@ fn check_change(world: World, edit cloud: Cloud) {
         "unknown{node}"
       }
 
-    expect cloud.things[ids[node]].properties == world.properties(node, ids)
+    expect cloud.things[ids[node]].properties == renamed.expected(node, world, ids).properties
   }
 
   after = runner.apply(planned, before, list).inventory
   expect after.resources == inventory_file.parse(cloud.text()).resources
   saved = inventory_file.parse(inventory_file.text(after))
-  expect script.parse(compiler.compile(wanted, saved, list)).steps.is_empty()
+  for again in [wanted, declarations.parse(world.source(no_was))] {
+    expect script.parse(compiler.compile(again, saved, list)).steps.is_empty()
+  }
 }
 
-test "every script in a history keeps the rules" (first: World, rounds: [[Edit; 2]; 4]) {
+fn check_history(first: World, rounds: [[Edit; 2]; 4], namings: [Namings; 4]) {
   var world = first, cloud = Cloud {}
 
   // Nothing is fixed at first, so that any tangle can be built and then frozen.
   check_change(World { ..first, is_fixed: [[false; property_count]; 2] }, edit cloud)
-  for edits in rounds {
+  for round, edits in rounds {
     for change in edits {
       match change {
         :set(node, property, expression) => world.expressions[node][property] = expression
@@ -404,6 +493,39 @@ test "every script in a history keeps the rules" (first: World, rounds: [[Edit; 
       }
     }
 
-    check_change(world, edit cloud)
+    check_change(world, edit cloud, namings[round])
   }
+}
+
+test "every script in a history keeps the rules" (first: World, rounds: [[Edit; 2]; 4]) {
+  check_history(first, rounds, [no_was; 4])
+}
+
+test "so does every script in a history with renames" (
+  first: World,
+  rounds: [[Edit; 2]; 4],
+  namings: [Namings; 4],
+) {
+  check_history(first, rounds, namings)
+}
+
+test "if only names change, there are only renames, which keep every id and property" (
+  world: World,
+  is_renamed: [Bool; node_count],
+) {
+  var cloud = Cloud {}
+  check_change(World { ..world, is_fixed: [[false; property_count]; 2] }, edit cloud)
+  namings = arrays.map(is_renamed, is_due => if is_due { Naming.due } else { Naming.plain })
+  cloud.backdate(namings)
+
+  list = fixed.parse(world.fixed_list().join("\n"))
+  before = inventory_file.parse(cloud.text())
+  planned = script.parse(compiler.compile(declarations.parse(world.source(namings)), before, list))
+  expect planned.steps.all(step => step is :rename(_, _, _))
+  expect planned.steps.size == world.nodes().count(node => is_renamed[node])
+
+  after = runner.apply(planned, before, list).inventory
+  expect after.last_number == before.last_number
+  expect after.resources.map((id, resource) => (id, resource.properties))
+    == before.resources.map((id, resource) => (id, resource.properties))
 }
