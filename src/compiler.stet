@@ -16,7 +16,7 @@ pub fn compile(declared: Declarations, inventory: Inventory, fixed: Fixed) -> Te
   // The script, just as it's printed, has the renames and then the planner's steps, so their claims
   // hold of it.
   claim if succeeds {
-    spec found = renames.find(declared, inventory)
+    spec found = renames.find(declared, inventory.ids())
     spec renamed = renames.applied(inventory, found)
     planner.plan(declared.layout, renamed.layout(), renamed.ids(), fixed) returns rest
       and script.parse(result) returns printed
@@ -31,7 +31,7 @@ pub fn compile(declared: Declarations, inventory: Inventory, fixed: Fixed) -> Te
   }
 
   // It has only the renames if nothing but names differs.
-  claim if renames.find(declared, inventory) returns found
+  claim if renames.find(declared, inventory.ids()) returns found
       and is_as_declared(declared.layout, renames.applied(inventory, found).layout()) {
     succeeds and every step in script.parse(result).steps { step is :rename(_, _, _) }
   }
@@ -42,7 +42,7 @@ pub fn compile(declared: Declarations, inventory: Inventory, fixed: Fixed) -> Te
   }
 
   wanted = declared.layout
-  found = renames.find(declared, inventory)
+  found = renames.find(declared, inventory.ids())
   renamed = renames.applied(inventory, found)
   plan = rename_steps(found) + planner.plan(wanted, renamed.layout(), renamed.ids(), fixed)
   text = review.text(plan, inventory_file.fingerprint(inventory), wanted, renamed, fixed)

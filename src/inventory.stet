@@ -27,7 +27,7 @@ pub type Inventory {
   pub readonly resources: Resources,
   pub readonly last_number: Int,  // The number in the latest id, so that none is given out again.
   referrers: Referrers,
-  occupants: Occupants,
+  occupants: Occupants? = none,  // Only renames need this, so the first one works it out.
 }
   // Whatever a resource refers to exists.
   claim every source: Id, target: Id {
@@ -36,9 +36,7 @@ pub type Inventory {
   claim every source: Id, target: Id {
     is_listed(@referrers, source, target) == refers(@resources, source, target)
   }
-  claim every id: Id, address: Address {
-    occupies(@occupants, id, address) == is_at(@resources, id, address)
-  }
+  claim if @occupants is some(occupants) { are_occupants(occupants, @resources) }
   claim every method { @last_number >= old @last_number }
 
 pub spec fn refers(resources: Resources, source: Id, target: Id) -> Bool {
@@ -74,6 +72,28 @@ spec fn occupies(occupants: Occupants, id: Id, address: Address) -> Bool {
   occupants.has(address) and occupants[address].has(id)
 }
 
+spec fn are_occupants(occupants: Occupants, resources: Resources) -> Bool {
+  every id: Id, address: Address {
+    occupies(occupants, id, address) == is_at(resources, id, address)
+  }
+}
+
+fn occupants_of(resources: Resources) -> Occupants {
+  claim are_occupants(result, resources)
+
+  var occupants = Occupants()
+  for id, resource in resources {
+    invariant every done: Id, address: Address {
+      occupies(occupants, done, address)
+        == (not _rest.has(done) and is_at(resources, done, address))
+    }
+
+    occupy(edit occupants, id, resource.address)
+  }
+
+  occupants
+}
+
 fn occupy(edit occupants: Occupants, newcomer: Id, place: Address) {
   claim every id: Id, address: Address {
     occupies(occupants, id, address)
@@ -105,25 +125,19 @@ pub fn Inventory.new(take resources: Resources, last_number: Int) -> Inventory {
     identical(result.resources, old resources) and result.last_number == last_number
   }
 
-  var referrers = Referrers(), occupants = Occupants()
+  var referrers = Referrers()
   for id, resource in resources {
     invariant every source: Id, target: Id {
       is_listed(referrers, source, target)
         == (not _rest.has(source) and refers(resources, source, target))
     }
 
-    invariant every done: Id, address: Address {
-      occupies(occupants, done, address)
-        == (not _rest.has(done) and is_at(resources, done, address))
-    }
-
     targets = links_in(resource.properties)
     check_exist(resources, targets)
     list_referrer(edit referrers, id, targets)
-    occupy(edit occupants, id, resource.address)
   }
 
-  Inventory { resources, last_number, referrers, occupants }
+  Inventory { resources, last_number, referrers }
 }
 
 pub fn Inventory.create(edit self, take resource: Resource) -> Id {
@@ -155,7 +169,7 @@ pub fn Inventory.create(edit self, take resource: Resource) -> Id {
     if @resources.has(id) { continue }
 
     list_referrer(edit @referrers, id, targets)
-    occupy(edit @occupants, id, resource.address)
+    if edit @occupants is some(occupants) { occupy(edit occupants, id, resource.address) }
     @resources[id] = resource
     return id
   }
@@ -210,7 +224,7 @@ pub fn Inventory.delete(edit self, id: Id) {
   }
 
   unlist_referrer(edit @referrers, id, links_in(resource.properties))
-  vacate(edit @occupants, id, resource.address)
+  if edit @occupants is some(occupants) { vacate(edit occupants, id, resource.address) }
   @resources.swap_remove(id)
 }
 
@@ -235,21 +249,14 @@ pub fn Inventory.rename(edit self, id: Id, to: Address) {
 
   resource = @resources.get(id) else fail Refusal.missing(id)
   if resource.address.kind != to.kind { fail Refusal.other_kind }
-  if @id_at(to) is some(other) { fail Refusal.name_taken(other) }
 
-  vacate(edit @occupants, id, resource.address)
-  occupy(edit @occupants, id, to)
+  if @occupants is none { @occupants = occupants_of(@resources) }
+  edit occupants = @occupants else panic("it was just worked out")
+  if occupants.get(to)?.first() is some(other) { fail Refusal.name_taken(other) }
+
+  vacate(edit occupants, id, resource.address)
+  occupy(edit occupants, id, to)
   @resources[id].address = to
-}
-
-// Returns the id of a resource that has this address.
-pub fn Inventory.id_at(self, address: Address) -> Id? {
-  claim if result is some(id) { is_at(@resources, id, address) }
-  claim if result is none {
-    every id: Id { not is_at(@resources, id, address) }
-  }
-
-  (try @occupants.get(address)).first()
 }
 
 // An old resource and its replacement share an address, so this can be false while a script runs.

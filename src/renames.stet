@@ -1,16 +1,12 @@
 // Works out which resources the inventory has under a former name.
 import ./declarations { Declarations }
-import ./inventory { Inventory, Resources, has_unique_addresses, is_at }
+import ./inventory { Inventory, has_unique_addresses }
 import ./values { Address, Id, Layout }
 
 pub data Rename { from: Address, id: Id, to: Address }
 
 // The inventory has several resources that one declaration could mean.
 pub data Ambiguous { declared: Address, found: List<Address> }
-
-spec fn exists(resources: Resources, address: Address) -> Bool {
-  any id: Id { is_at(resources, id, address) }
-}
 
 // The declaration's present name, or a former one that isn't declared again.
 spec fn is_first_choice(
@@ -27,34 +23,33 @@ spec fn is_found(
   name: Address,
   present: Address,
   declared: Declarations,
-  resources: Resources,
+  ids: Map<Address, Id>,
 ) -> Bool {
   declared.layout.has(present)
     and declared.former_names.get(present) is some(former)
-    and exists(resources, name)
+    and ids.has(name)
     and (is_first_choice(name, present, former, declared.layout)
       or (former.has(name) and every other: Address {
-        not (is_first_choice(other, present, former, declared.layout) and exists(resources, other))
+        not (is_first_choice(other, present, former, declared.layout) and ids.has(other))
       }))
 }
 
-// Returns the renames, sorted by their new names.
-pub fn find(declared: Declarations, inventory: Inventory) -> List<Rename> {
+// Returns the renames, sorted by their new names. `ids` has the id at each address in the
+// inventory.
+pub fn find(declared: Declarations, ids: Map<Address, Id>) -> List<Rename> {
   // A resource is renamed only if it's the one that its declaration finds, and under a former name.
   claim if succeeds {
     every rename in result {
-      is_at(inventory.resources, rename.id, rename.from)
-        and not exists(inventory.resources, rename.to)
-        and every name: Address {
-          is_found(name, rename.to, declared, inventory.resources) == (name == rename.from)
-        }
+      ids.get(rename.from) == rename.id and not ids.has(rename.to) and every name: Address {
+        is_found(name, rename.to, declared, ids) == (name == rename.from)
+      }
     }
   }
 
   // None is missed, which would have it deleted.
   claim if succeeds {
     every from: Address, to: Address {
-      if from != to and is_found(from, to, declared, inventory.resources) {
+      if from != to and is_found(from, to, declared, ids) {
         any rename in result { rename.from == from and rename.to == to }
       }
     }
@@ -63,36 +58,34 @@ pub fn find(declared: Declarations, inventory: Inventory) -> List<Rename> {
   // A refusal names all that were found.
   claim if fails problem {
     problem.found.size > 1 and every name: Address {
-      problem.found.has(name) == is_found(name, problem.declared, declared, inventory.resources)
+      problem.found.has(name) == is_found(name, problem.declared, declared, ids)
     }
   }
 
   // There's nothing to rename if the inventory has just the declared names.
-  claim if every name: Address {
-    exists(inventory.resources, name) == declared.layout.has(name)
-  } {
+  claim if every name: Address { ids.has(name) == declared.layout.has(name) } {
     succeeds and result.is_empty()
   }
 
   var renames = List<Rename>()
   for to, _ in declared.layout {
-    found = found_names(to, declared, inventory)
+    found = found_names(to, declared, ids)
     if found.size > 1 { fail Ambiguous { declared: to, found } }
 
-    from = found.first() else continue
-    id = inventory.id_at(from) else panic("a name that's found is in the inventory")
-    if from != to { renames.push(Rename { from, id, to }) }
+    if found.first() is some(from) and from != to {
+      renames.push(Rename { from, id: ids[from], to })
+    }
   }
 
   // A dash comes before the dot, so this isn't the order of addresses.
   renames.sorted_by(rename => "{rename.to}")
 }
 
-fn found_names(present: Address, declared: Declarations, inventory: Inventory) -> List<Address> {
+fn found_names(present: Address, declared: Declarations, ids: Map<Address, Id>) -> List<Address> {
   former = declared.former_names.get(present) else return []
-  existing = former.filter(name => inventory.id_at(name) is not none)
+  existing = former.filter(name => ids.has(name))
   var found = existing.filter(name => not declared.layout.has(name))
-  if inventory.id_at(present) is not none { found.push(present) }
+  if ids.has(present) { found.push(present) }
 
   // A former name that's declared again may belong to that other resource, so it's a last resort.
   if found.is_empty() { existing } else { found }

@@ -3,7 +3,7 @@ import ./inventory_file
 // `existing` has the inventory's addresses, with spaces between them.
 fn found_in(declared: Str, existing: Str) -> List<Text> {
   blocks = existing.words().map(address => "{address} @{address.replace(".", "_")} \{}")
-  find(declarations.parse(declared), inventory_file.parse(blocks.join(" ")))
+  find(declarations.parse(declared), inventory_file.parse(blocks.join(" ")).ids())
     .map(rename => "{rename.from} to {rename.to}")
 }
 
