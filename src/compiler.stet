@@ -1,7 +1,7 @@
 // Compiles declarations to the text of a script, which is rehearsed before anyone sees it.
 import ./declarations { Declarations }
 import ./fixed { Fixed }
-import ./inventory { Inventory, descriptions_agree, has_unique_addresses }
+import ./inventory { Inventory, are_as_declared, has_unique_addresses, layout_decides }
 import ./inventory_file
 import ./planner { Planned }
 import ./renames { Rename }
@@ -18,40 +18,67 @@ pub fn compile(declared: Declarations, inventory: Inventory, fixed: Fixed) -> Te
   claim if succeeds {
     spec found = renames.find(declared, inventory.ids())
     spec renamed = renames.applied(inventory, found)
-    planner.plan(declared.layout, renamed.layout(), renamed.ids(), fixed) returns rest
+    plan_for(found, declared.layout, renamed, fixed) returns plan
       and script.parse(result) returns printed
-      and printed.steps == (rename_steps(found) + rest).map(planned => planned.step)
+      and printed.steps == plan.map(planned => planned.step)
   }
 
   // It's accepted, and leads to what was declared.
   claim if succeeds {
     script.parse(result) returns printed
       and runner.apply(printed, inventory, fixed) returns outcome
-      and is_as_declared(declared.layout, outcome.inventory.layout())
+      and are_as_declared(declared.layout, outcome.inventory.resources)
   }
 
   // It has only the renames if nothing but names differs.
   claim if renames.find(declared, inventory.ids()) returns found
-      and is_as_declared(declared.layout, renames.applied(inventory, found).layout()) {
-    succeeds and every step in script.parse(result).steps { step is :rename(_, _, _) }
+      and are_as_declared(declared.layout, renames.applied(inventory, found).resources) {
+    succeeds and script.parse(result).only_renames()
   }
 
   // It has no steps if the inventory is as declared.
-  claim if is_as_declared(declared.layout, inventory.layout()) {
+  claim if are_as_declared(declared.layout, inventory.resources) {
     succeeds and script.parse(result).steps.is_empty()
   }
 
   wanted = declared.layout
-  found = renames.find(declared, inventory.ids())
+  found = renames_for(declared, inventory)
   renamed = renames.applied(inventory, found)
-  plan = rename_steps(found) + planner.plan(wanted, renamed.layout(), renamed.ids(), fixed)
+  plan = plan_for(found, wanted, renamed, fixed)
   text = review.text(plan, inventory_file.fingerprint(inventory), wanted, renamed, fixed)
   printed = read_back(text, plan) else panic("the script doesn't say what was planned")
+  prove if every planned in plan { planned.step is :rename(_, _, _) } { printed.only_renames() }
   if not rehearse(printed, wanted, inventory, fixed) {
     panic("the plan doesn't do what was declared")
   }
 
   text
+}
+
+fn renames_for(declared: Declarations, inventory: Inventory) -> List<Rename> {
+  proved require has_unique_addresses(inventory.resources)
+  claim if are_as_declared(declared.layout, inventory.resources) { succeeds and result.is_empty() }
+
+  renames.find(declared, inventory.ids())
+}
+
+// `inventory` has the new names already.
+fn plan_for(found: [Rename], wanted: Layout, inventory: Inventory, fixed: Fixed) -> List<Planned> {
+  proved require values.is_closed(wanted), has_unique_addresses(inventory.resources)
+  claim if succeeds {
+    planner.plan(wanted, inventory.layout(), inventory.ids(), fixed) returns rest
+      and identical(result, rename_steps(found) + rest)
+  }
+
+  claim if are_as_declared(wanted, inventory.resources) {
+    succeeds
+      and result.size == found.size
+      and every planned in result { planned.step is :rename(_, _, _) }
+  }
+
+  current = inventory.layout()
+  proof layout_decides(wanted, current, inventory.resources)
+  rename_steps(found) + planner.plan(wanted, current, inventory.ids(), fixed)
 }
 
 fn rename_steps(found: [Rename]) -> List<Planned> {
@@ -80,10 +107,10 @@ fn read_back(text: Str, plan: [Planned]) -> Script? {
 
 // Returns whether the script is accepted and leads to what was declared.
 fn rehearse(printed: Script, wanted: Layout, before: Inventory, fixed: Fixed) -> Bool {
-  claim if printed.steps.is_empty() { succeeds }
+  claim if printed.only_renames() { succeeds }
   claim if succeeds and result {
     runner.apply(printed, before, fixed) returns outcome
-      and is_as_declared(wanted, outcome.inventory.layout())
+      and are_as_declared(wanted, outcome.inventory.resources)
   }
 
   outcome = runner.apply(printed, before, fixed) catch rejection {
@@ -91,15 +118,17 @@ fn rehearse(printed: Script, wanted: Layout, before: Inventory, fixed: Fixed) ->
     return false
   }
 
-  matches(wanted, outcome.inventory.layout())
+  layout = outcome.inventory.layout()
+  proof layout_decides(wanted, layout, outcome.inventory.resources)
+  matches(wanted, layout)
 }
 
 fn matches(wanted: Layout, current: Layout) -> Bool {
-  claim if result { is_as_declared(wanted, current) }
+  claim result == is_as_declared(wanted, current)
 
-  wanted.size == current.size and wanted.all((address, after) => {
+  current.all((address, _) => wanted.has(address)) and wanted.all((address, after) => {
     current.get(address) is some(before)
-      and before.size == after.size
+      and before.all((name, _) => after.has(name))
       and after.all((name, value) => {
         before.get(name) is some(previous) and not values.is_change(name, previous, value)
       })
@@ -122,7 +151,7 @@ pub proof fn planning_again_gives_no_steps(
       and script.parse(text) returns printed
       and runner.apply_to_file(printed, contents, fixed) returns applied {
     inventory_file.parse(applied.contents) returns after
-      and is_as_declared(declared.layout, after.layout())
+      and are_as_declared(declared.layout, after.resources)
       and if compile(later, after, fixed) returns again { script.parse(again).steps.is_empty() }
   }
 
@@ -132,8 +161,6 @@ pub proof fn planning_again_gives_no_steps(
       and runner.apply_to_file(printed, contents, fixed) returns applied {
     outcome = runner.apply(printed, before, fixed)
     after = inventory_file.parse(applied.contents)
-    rehearsed = outcome.inventory.layout()
-    inventory.order_is_ignored(rehearsed, outcome.inventory.resources, rehearsed, after.resources)
-    descriptions_agree(rehearsed, after.layout(), after.resources)
+    inventory.stays_as_declared(declared.layout, outcome.inventory.resources, after.resources)
   }
 }

@@ -3,7 +3,7 @@
 part proofs/inventory
 
 import ./fixed { Fixed }
-import ./values { Address, Id, Layout, Properties, links_in, links_to }
+import ./values { Address, Id, Layout, Properties, is_as_declared, links_in, links_to }
 
 pub data Resource { address: Address, properties: Properties<Id> }
 
@@ -252,7 +252,10 @@ pub fn Inventory.rename(edit self, id: Id, to: Address) {
 
   if @occupants is none { @occupants = occupants_of(@resources) }
   edit occupants = @occupants else panic("it was just worked out")
-  if occupants.get(to)?.first() is some(other) { fail Refusal.name_taken(other) }
+  if occupants.get(to)?.first() is some(other) {
+    prove occupies(occupants, other, to) and is_at(old @resources, other, to)
+    fail Refusal.name_taken(other)
+  }
 
   vacate(edit occupants, id, resource.address)
   occupy(edit occupants, id, to)
@@ -289,6 +292,14 @@ pub spec fn describes(layout: Layout, resources: Resources) -> Bool {
     and every address, _ in layout {
       any _, resource in resources { resource.address == address }
     }
+}
+
+// The resources are what was declared, but for the order in `copies_from`.
+pub spec fn are_as_declared(wanted: Layout, resources: Resources) -> Bool {
+  opaque
+  any current: Layout {
+    describes(current, resources) and is_as_declared(wanted, current)
+  }
 }
 
 // Returns every id, in the alphabetical order of the resources' addresses.

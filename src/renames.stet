@@ -69,6 +69,12 @@ pub fn find(declared: Declarations, ids: Map<Address, Id>) -> List<Rename> {
 
   var renames = List<Rename>()
   for to, _ in declared.layout {
+    invariant every from: Address, done: Address {
+      if from != done and not _rest.has(done) and is_found(from, done, declared, ids) {
+        any rename in renames { rename.from == from and rename.to == done }
+      }
+    }
+
     found = found_names(to, declared, ids)
     if found.size > 1 { fail Ambiguous { declared: to, found } }
 
@@ -82,6 +88,12 @@ pub fn find(declared: Declarations, ids: Map<Address, Id>) -> List<Rename> {
 }
 
 fn found_names(present: Address, declared: Declarations, ids: Map<Address, Id>) -> List<Address> {
+  proved require declared.layout.has(present)
+  claim every name: Address { result.has(name) == is_found(name, present, declared, ids) }
+  claim if every name: Address { ids.has(name) == declared.layout.has(name) } {
+    result.size <= 1 and every name in result { name == present }
+  }
+
   former = declared.former_names.get(present) else return []
   existing = former.filter(name => ids.has(name))
   var found = existing.filter(name => not declared.layout.has(name))
@@ -96,6 +108,11 @@ pub fn applied(take inventory: Inventory, renames: [Rename]) -> Inventory {
   proved require has_unique_addresses(inventory.resources)
   claim has_unique_addresses(result.resources)
   claim if renames.is_empty() { identical(result, old inventory) }
+
+  // Every resource keeps its id and its properties.
+  claim every id: Id {
+    identical(result.resources.get(id)?.properties, (old inventory).resources.get(id)?.properties)
+  }
 
   for rename in renames {
     inventory.rename(rename.id, rename.to) catch _ {

@@ -31,7 +31,7 @@ pub fn apply(script: Script, take before: Inventory, fixed: Fixed) -> Outcome {
   claim if succeeds { script.fingerprint == inventory_file.fingerprint(before) }
   claim if succeeds { has_unique_addresses(result.inventory.resources) }
   claim if succeeds { result.inventory.last_number >= before.last_number }
-  claim if script.steps.is_empty() { never fails :out_of_ids }
+  claim if script.only_renames() { never fails :out_of_ids }
   claim if succeeds and script.steps.is_empty() { identical(result.inventory, before) }
 
   // Every step is carried out, in order, and nothing else is done.
@@ -111,6 +111,9 @@ fn check_addresses(resources: Resources) {
 
 fn Run.perform(edit self, step: Step, fixed: Fixed) -> Text {
   claim if succeeds { (old self).state().leads_to(@state(), step, fixed) }
+  claim if step is :rename(_, _, _) {
+    not fails inventory.Refusal.out_of_ids and not fails Problem.refused(:out_of_ids)
+  }
 
   match step {
     :create(address, properties) => {

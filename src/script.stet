@@ -28,6 +28,11 @@ pub type Step =
 // The fingerprint is that of the inventory which the steps were planned for.
 pub data Script { fingerprint: Text, steps: List<Step> }
 
+// This is also true if it has no steps.
+pub spec fn Script.only_renames(self) -> Bool {
+  every step in @steps { step is :rename(_, _, _) }
+}
+
 pub spec fn Step.created_or_deleted(self) -> Address? {
   match self {
     :create(address, _) | :delete(address, _) => address

@@ -60,11 +60,17 @@ pub fn is_change<L: Key + Copy>(name: Str, before: Value<L>, after: Value<L>) ->
 
 // The two have the same resources and properties, and each property has the same value.
 pub spec fn is_as_declared(wanted: Layout, current: Layout) -> Bool {
+  opaque
   (every address: Address { wanted.has(address) == current.has(address) })
     and every address, properties in wanted { have_same_values(current[address], properties) }
 }
 
-pub spec fn have_same_values(before: Properties<Address>, after: Properties<Address>) -> Bool {
+pub proof fn equal_layouts_are_alike(wanted: Layout, first: Layout, second: Layout) {
+  require is_as_declared(wanted, first), first == second
+  claim is_as_declared(wanted, second)
+}
+
+spec fn have_same_values(before: Properties<Address>, after: Properties<Address>) -> Bool {
   every name: Text {
     if after.has(name) {
       before.has(name) and is_same(name, before[name], after[name])

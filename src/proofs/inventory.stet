@@ -1,7 +1,36 @@
 // An inventory has just one layout, whatever the order of its resources and their properties.
 part of inventory
 
-pub proof fn order_is_ignored(first: Layout, a: Resources, second: Layout, b: Resources) {
+// So that layout settles whether it's as declared.
+pub proof fn layout_decides(wanted: Layout, current: Layout, resources: Resources) {
+  require describes(current, resources)
+  claim are_as_declared(wanted, resources) == is_as_declared(wanted, current)
+
+  unfold are_as_declared(wanted, resources)
+  prove every other: Layout {
+    if describes(other, resources) and is_as_declared(wanted, other) {
+      is_as_declared(wanted, current)
+    }
+  } by {
+    descriptions_agree(other, current, resources)
+    values.equal_layouts_are_alike(wanted, other, current)
+  }
+}
+
+pub proof fn stays_as_declared(wanted: Layout, a: Resources, b: Resources) {
+  require are_as_declared(wanted, a), b == a
+  claim are_as_declared(wanted, b)
+
+  unfold are_as_declared(wanted, a)
+  unfold are_as_declared(wanted, b)
+  prove every current: Layout {
+    if describes(current, a) { describes(current, b) }
+  } by {
+    order_is_ignored(current, a, current, b)
+  }
+}
+
+proof fn order_is_ignored(first: Layout, a: Resources, second: Layout, b: Resources) {
   require describes(first, a), first == second, b == a
   claim describes(second, b)
 
@@ -36,7 +65,7 @@ proof fn naming_ignores_order(
   unfold are_named(q, second, b)
 }
 
-pub proof fn descriptions_agree(first: Layout, second: Layout, resources: Resources) {
+proof fn descriptions_agree(first: Layout, second: Layout, resources: Resources) {
   require describes(first, resources), describes(second, resources)
   claim first == second
 
