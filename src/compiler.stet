@@ -118,9 +118,7 @@ fn rehearse(printed: Script, wanted: Layout, before: Inventory, fixed: Fixed) ->
     return false
   }
 
-  layout = outcome.inventory.layout()
-  proof layout_decides(wanted, layout, outcome.inventory.resources)
-  matches(wanted, layout)
+  matches(wanted, outcome.inventory.layout())
 }
 
 fn matches(wanted: Layout, current: Layout) -> Bool {

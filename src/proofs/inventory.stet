@@ -6,7 +6,6 @@ pub proof fn layout_decides(wanted: Layout, current: Layout, resources: Resource
   require describes(current, resources)
   claim are_as_declared(wanted, resources) == is_as_declared(wanted, current)
 
-  unfold are_as_declared(wanted, resources)
   prove every other: Layout {
     if describes(other, resources) and is_as_declared(wanted, other) {
       is_as_declared(wanted, current)
@@ -21,8 +20,6 @@ pub proof fn stays_as_declared(wanted: Layout, a: Resources, b: Resources) {
   require are_as_declared(wanted, a), b == a
   claim are_as_declared(wanted, b)
 
-  unfold are_as_declared(wanted, a)
-  unfold are_as_declared(wanted, b)
   prove every current: Layout {
     if describes(current, a) { describes(current, b) }
   } by {
