@@ -1,8 +1,8 @@
 # stepwise
 
 Shows exactly what a configuration change will do. It compiles declarations of servers and networks
-to an ordered script of create, update and delete steps, following the effects of each replacement,
-and applies that script to a made-up inventory.
+to an ordered script of rename, create, update and delete steps, following the effects of each
+replacement, and applies that script to a made-up inventory.
 
 ## Try it
 
@@ -45,6 +45,39 @@ Now change the network's `cidr` in site.decl and plan again, to see one replacem
 `apply -` reads the script from standard input. The exit code is 1 for a mistake in a file or a
 change that's refused, 2 for a bad command line or a file that can't be read or saved, and 3 if
 output was lost.
+
+## Renaming a resource
+
+List its former names after `was`, and bring the references to it up to date. You may list several,
+since staging and production may be at different ones.
+
+```
+network.prod was network.main, network.default {
+  name = "prod"
+  cidr = "10.0.0.0/16"
+}
+```
+
+It keeps its id and its properties, and the rest of the plan is as if it already had the new name.
+
+```
+# Rename network.main to network.prod.
+rename network.main @network-1 to network.prod
+```
+
+A former name has to be of the same kind, can't be the resource's own name, and can be listed only once
+in the file. It may be declared again as another resource, which is then what a reference to it means.
+But that one can't have a `was` of its own, so a swap takes several plans.
+
+`plan` looks in the inventory for the present name, and for the former names that aren't declared again.
+Only if none of those is there does it look for those that are.
+- If it finds none, the resource is added as usual.
+- If it finds just the present name, nothing is renamed, so `was` can stay for good.
+- If it finds just one former name, that resource is renamed.
+- If it finds several, it names them all and stops.
+
+So there's a limit: if the inventory has both the new name and a former one that's declared again, the
+rename is taken as done.
 
 ## The files
 
@@ -93,10 +126,11 @@ Start from an empty file, or describe what exists by hand. `apply` rewrites it s
 comments. One resource *refers to* another when a property holds the other's id. Plain text never
 does, but a plan warns you if a declared text has an id that it deletes, as a whole name.
 
-**A script** has the creates first, then the updates, then the deletes. If resources refer to each
-other in a cycle, a property that isn't fixed is set after the creates, or unset before the deletes.
-A cycle of fixed properties can't be created or deleted, so `plan` names it and stops. You may edit a
-script, and `apply` will still refuse a step that breaks a reference or changes a fixed property.
+**A script** has the renames first, sorted by their new names, then the creates, the updates and the
+deletes. If resources refer to each other in a cycle, a property that isn't fixed is set after the
+creates, or unset before the deletes. A cycle of fixed properties can't be created or deleted, so `plan`
+names it and stops. You may edit a script, and `apply` will still refuse a step that breaks a reference
+or changes a fixed property.
 
 A step such as `rename network.main @network-1 to network.prod` changes only that resource's name. You may
 put one anywhere, with a real id and not a placeholder, and later steps have to use the new name. It's
@@ -105,13 +139,19 @@ refused if the kind would change, or if any resource has the new name at that po
 ## How sure it is
 
 The proofs are about runs that don't panic. They start from what the files were read as, since the
-readers' grammar is only tested.
+readers' grammar is only tested. "As declared" leaves out the order in `copies_from`.
 
 **Proved of the declarations,** once their values are worked out (`layout_of` in src/declarations.stet)
 - No resource or property is lost, and none but `copies_from` is added.
 - Each resource is given the id of every other one that it names, in a value or in `copies_from`.
 
-**Proved of every plan** (src/planner.stet, in the terms of src/plan_rules.stet)
+**Proved of the renames** (src/renames.stet and src/compiler.stet)
+- A resource is renamed exactly when it's the only one that a declaration finds, by the rule above, and
+  has a former name. If a declaration finds several, there's no script, and the refusal has them all.
+- If the inventory is as declared once those renames are made, the script has only renames.
+
+**Proved of the rest of every plan,** which starts from the renamed inventory (src/planner.stet, in the
+terms of src/plan_rules.stet)
 - A resource is deleted only after every other one that referred to it has been deleted, or has had
   that property set or unset. No step puts a deleted resource's id in a property.
 - A placeholder is used only after its create, and no update sets or unsets a fixed property.
@@ -136,6 +176,8 @@ it misses none, and which properties and entries it's given, are only tested.
 - The inventory never holds a reference to a resource that doesn't exist, even between steps. It
   allows a delete exactly when the resource exists and no other refers to it.
 - An update never changes, adds or removes a fixed property.
+- A renamed resource keeps its id, its kind and its properties, and no resource had its new name at that
+  point.
 - A new id isn't in use, and its number is above `last_id`, which never falls.
 - `apply` writes only by one update of a file, and `plan` writes to no file.
 - `apply` prints its log, or succeeds, only once that update has succeeded. `plan` succeeds only if it
@@ -148,8 +190,8 @@ it misses none, and which properties and entries it's given, are only tested.
 
 **Proved from those checks** (`planning_again_gives_no_steps` in src/compiler.stet). If `plan` prints a
 script, and `apply` runs it on the same inventory file and fixed list, then the saved text reads as
-what was declared, and planning again gives no steps. So a slip in a file's format can stop a run, but
-can't break this rule.
+what was declared, and planning again gives no steps, whatever former names are listed then. So a slip in
+a file's format can stop a run, but can't break this rule.
 
 **Only tested**
 - That those checks never fail, and that `apply` accepts a valid script that was edited by hand. Random
@@ -157,6 +199,8 @@ can't break this rule.
   model. Generated sites with awkward names and texts go through all three formats.
 - What the files' syntax means, the values that references come to, and that the fingerprint tells
   inventories apart.
+- Which former names are mistakes, and the order of the renames. That renaming in the declarations leaves
+  their values as they were, and that a script of renames leaves `last_id` alone.
 - Which characters are written as escapes.
 - The script's summary, comments and warnings, and the log that `apply` prints.
 - That no update is needless or repeated. The rehearsal only compares the end result.
@@ -165,4 +209,5 @@ can't break this rule.
 - That the commands use the files that they're given, and that `apply` saves everything or nothing
   despite a crash, a power cut or another run beside it.
 - Size: a chain of 30,000 servers is built, replaced and removed in a few seconds. A change to 50,000
-  servers, with a fixed list of 10,000 entries, is planned in a second or two.
+  servers, with a fixed list of 10,000 entries, is planned in a second or two. Renaming 50,000 servers
+  takes about as long as replacing them.
