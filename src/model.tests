@@ -1,6 +1,5 @@
 // Runs histories of edits through the compiler, and judges each script against a slow model that's
 // written from SPEC.md. The model keeps values as plain text, and finds references by searching it.
-import arrays
 import ./compiler
 import ./declarations
 import ./fixed
@@ -515,7 +514,11 @@ test "if only names change, there are only renames, which keep every id and prop
 ) {
   var cloud = Cloud {}
   check_change(World { ..world, is_fixed: [[false; property_count]; 2] }, edit cloud)
-  namings = arrays.map(is_renamed, is_due => if is_due { Naming.due } else { Naming.plain })
+  var namings = no_was
+  for node, is_due in is_renamed {
+    if is_due { namings[node] = :due }
+  }
+
   cloud.backdate(namings)
 
   list = fixed.parse(world.fixed_list().join("\n"))
