@@ -326,6 +326,8 @@ pub fn Inventory.layout(self) -> Layout {
     layout[@resources[id].address] = @named(@resources[id].properties)
   }
 
+  // This isn't needed, but it spares the prover a long search.
+  prove every id, resource in @resources { ids.has(id) and layout.has(resource.address) }
   layout
 }
 

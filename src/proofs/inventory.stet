@@ -27,7 +27,7 @@ pub proof fn stays_as_declared(wanted: Layout, a: Resources, b: Resources) {
   }
 }
 
-proof fn order_is_ignored(first: Layout, a: Resources, second: Layout, b: Resources) {
+pub proof fn order_is_ignored(first: Layout, a: Resources, second: Layout, b: Resources) {
   require describes(first, a), first == second, b == a
   claim describes(second, b)
 
@@ -62,7 +62,7 @@ proof fn naming_ignores_order(
   unfold are_named(q, second, b)
 }
 
-proof fn descriptions_agree(first: Layout, second: Layout, resources: Resources) {
+pub proof fn descriptions_agree(first: Layout, second: Layout, resources: Resources) {
   require describes(first, resources), describes(second, resources)
   claim first == second
 
