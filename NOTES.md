@@ -1,7 +1,14 @@
 # Notes
 
 ## Open questions
-None.
+The ticket for `?=` doesn't say what happens when a value that stands meets rule 1. Is this what you want?
+- If it holds the id of a resource that's no longer declared, the plan is refused with exit 1. The other
+  ways out are to change the value, or to keep a resource that you removed.
+- If it holds the id of a resource that's replaced, it gets the new id, as a declared reference does. So
+  if the property is fixed, its own resource is replaced too.
+- With `peer ?= server.a.id` and `port = server.a.port`, pointing `peer` elsewhere leaves nothing to
+  record the copy. The next plan then sets `copies_from`, though the ticket says that a difference causes
+  no step.
 
 ## Rules that must always hold
 1. Nothing is deleted while another resource still refers to it. Copying a property is referring, which
@@ -9,7 +16,8 @@ None.
 2. A resource is replaced only when a fixed property changes, or depends on an id that isn't known yet.
 3. A fixed property is never changed in place.
 4. After a script is applied, the inventory is what was declared, but for the order in `copies_from`.
-   Planning again gives no steps, whether `was` is left in or taken out.
+   A value that stands counts as declared. Planning again gives no steps, whether `was` is left in or
+   taken out.
 5. No step uses an id before the step that creates it.
 6. What's applied is what was reviewed: all of the script or none of it, and only on the inventory
    that it was planned for. Planning changes nothing.
@@ -17,6 +25,8 @@ None.
 8. A value comes back exactly as declared, however it's written out.
 9. If resources are only renamed, with `was` and their references brought up to date, the plan has only
    renames, and every resource keeps its id and its properties.
+10. If the inventory's resource has a `?=` property, that value *stands*, even through a rename or a
+    replacement. A plan never sets it back to its starting value.
 
 ## Other rules
 - A replacement creates first, so the old resource and the new one exist together for a while.
@@ -26,6 +36,12 @@ None.
 - If several declarations each find several resources, the plan names those of just one declaration.
 - If an edited script renames a resource that it created, by its real id, the placeholder takes the new
   name too.
+- A `?=` property can't be copied even by its own resource, or by a starting value that isn't used.
+- A `?=` property that was removed elsewhere is lacking, so it gets its starting value again.
+- A starting value that copies a property is recorded in `copies_from` when it's used. That record stays
+  for as long as the declaration has the copy. An unused starting value adds nothing to it.
+- An id isn't taken out of `copies_from` just because a value that stands has come to hold it.
+- If several values that stand refer to resources that are no longer declared, the refusal names one.
 - Adding or removing a fixed property replaces the resource, as changing it does.
 - `80` and `"80"` are different values, and a list's order matters. The order of properties doesn't.
 - The order in `copies_from` isn't a change, so a replacement shows no old value for that alone. An id
