@@ -3,6 +3,7 @@
 //     subnet.web was subnet.www {
 //       network = network.main.id
 //       name = "${network.main.name}-web"
+//       size ?= "small"
 //     }
 import graph
 import scan { Scanner }
@@ -25,15 +26,20 @@ type Resolved = Map<Slot, Value<Address>>
 // What each declaration lists after `was`, if it has one.
 pub type FormerNames = Map<Address, List<Address>>
 
-// Apart from cycles, the layout has each resource after those that it names.
-pub data Declarations { layout: Layout, former_names: FormerNames = Map() }
+// The properties that each declaration sets with `?=`, if it has any.
+pub type Starts = Map<Address, Set<Text>>
+
+// Apart from cycles, the layout has each resource after those that it names. A `?=` property has
+// its starting value there.
+pub data Declarations { layout: Layout, former_names: FormerNames = Map(), starts: Starts = Map() }
 
 pub fn parse(text: Str) -> Declarations {
   claim if succeeds { values.is_closed(result.layout) }
 
   var source = syntax.start(text)
-  (declared, former_names) = read_declarations(edit source)
-  Declarations { layout: layout_of(declared, resolve_all(declared, source)), former_names }
+  (declared, former_names, starts) = read_declarations(edit source)
+  layout = layout_of(declared, resolve_all(declared, starts, source))
+  Declarations { layout, former_names, starts }
 }
 
 spec fn names_only_declared(value: Value<Reference>, declared: Declared) -> Bool {
@@ -46,7 +52,7 @@ spec fn is_linked(resolved: Resolved, address: Address) -> Bool {
   any _, value in resolved { value.mentions(address) }
 }
 
-fn resolve_all(declared: Declared, source: Scanner) -> Resolved {
+fn resolve_all(declared: Declared, starts: Starts, source: Scanner) -> Resolved {
   claim if succeeds {
     every address: Address {
       if is_linked(result, address) { declared.has(address) }
@@ -54,7 +60,7 @@ fn resolve_all(declared: Declared, source: Scanner) -> Resolved {
   }
 
   var resolved = Resolved()
-  for slot in resolution_order(declared, source) {
+  for slot in resolution_order(declared, starts, source) {
     resolved[slot] = resolve(declared[slot.address][slot.property], resolved, source)
   }
 
@@ -184,8 +190,9 @@ spec fn links_are_from(layout: Layout, declared: Declared, resolved: Resolved) -
   }
 }
 
-fn read_declarations(edit input: Scanner) -> (Declared, FormerNames) {
+fn read_declarations(edit input: Scanner) -> (Declared, FormerNames, Starts) {
   var declared = Declared(), former_names = FormerNames(), listed_at = Map<Address, Size>()
+  var starts = Starts()
   while input.skip_to_token() is not none {
     start = input.offset()
     address = syntax.read_address(edit input)
@@ -194,7 +201,16 @@ fn read_declarations(edit input: Scanner) -> (Declared, FormerNames) {
       former_names[address] = read_former_names(edit input, address, edit listed_at)
     }
 
-    declared[address] = syntax.read_properties(edit input, (edit rest) => read_reference(edit rest))
+    declared[address] = syntax.read_entries(edit input, (edit entry, name) => {
+      if entry.eat_token("?=") {
+        starts.get_or_insert(address, Set()).add(name)
+      } else {
+        entry.expect_token("=")
+      }
+
+      syntax.read_value(edit entry, (edit rest) => read_reference(edit rest))
+    })
+
     if declared[address].has(copies_from) {
       fail input.error_at(start, "{copies_from} can't be set: it's worked out from the references")
     }
@@ -207,7 +223,7 @@ fn read_declarations(edit input: Scanner) -> (Declared, FormerNames) {
     }
   }
 
-  (declared, former_names)
+  (declared, former_names, starts)
 }
 
 // `listed_at` has the offset of each former name in the file so far.
@@ -247,7 +263,7 @@ fn read_reference(edit input: Scanner) -> Reference {
 
 // Puts each property after those that it copies. Ids add nothing to the order, so two resources may
 // refer to each other as long as no property depends on itself.
-fn resolution_order(declared: Declared, source: Scanner) -> List<Slot> {
+fn resolution_order(declared: Declared, starts: Starts, source: Scanner) -> List<Slot> {
   claim if succeeds {
     every _, properties in declared {
       every _, value in properties { names_only_declared(value, declared) }
@@ -263,7 +279,7 @@ fn resolution_order(declared: Declared, source: Scanner) -> List<Slot> {
 
       slot = Slot { address, property }
       for reference in value.links() {
-        check_target(reference, declared, source)
+        check_target(reference, declared, starts, source)
         if reference.target.property != "id" { copies.push((slot, reference.target)) }
       }
 
@@ -300,12 +316,16 @@ fn reading_order(declared: Declared) -> List<Address> {
   ordering.order(declared.keys(), needs) catch _ { panic("a ring is made of firm needs") }
 }
 
-fn check_target(reference: Reference, declared: Declared, source: Scanner) {
+fn check_target(reference: Reference, declared: Declared, starts: Starts, source: Scanner) {
   target = reference.target
   properties = declared.get(target.address)
     else fail source.error_at(reference.offset, "{target.address} isn't declared")
   if target.property != "id" and not properties.has(target.property) {
     fail source.error_at(reference.offset, "{target.address} has no property {target.property}")
+  }
+
+  if starts.get(target.address) is some(names) and names.has(target.property) {
+    fail source.error_at(reference.offset, "{target} can't be copied: it has only a starting value")
   }
 }
 

@@ -96,3 +96,41 @@ test "a former name can't be declared again with a `was`, before it's listed or 
   expect mistake("x.a was x.b \{}\nx.b was {each("x.a", "x.c")} \{}") == "1:9: {message}"
   expect mistake("x.b was x.c \{}\nx.a was x.b \{}") == "2:9: {message}"
 }
+
+test "a starting value is any value that = takes" {
+  value = each("-1", "true", `"?="`, "x.b.id", "x.b.p", `"${x.a.q}-${x.b.id}"`, "[x.b.p, 2]")
+  text = "x.a \{ p{each("?=", " ?= ", " # or\n?=\n")}{value}  q = 1 } x.b \{ p = [1] }"
+  expect parse(text).starts.map((address, names) => "{address}: {names.keys().join(" ")}")
+    == ["x.a: p"]
+  expect parse(text).layout == parse("x.a \{ p = {value}  q = 1 } x.b \{ p = [1] }").layout
+}
+
+test "a property with a starting value can't be copied, however it's reached" {
+  (copier, column) = each(
+    ("q = x.a.p", 5),
+    ("} x.b \{ q = x.a.p", 13),
+    ("} x.b \{ q ?= x.a.p", 14),
+    ("q = [1, x.a.p]", 9),
+    (`q = "-${x.a.p}"`, 9),
+  )
+  expect mistake("x.a \{ p ?= 1\n{copier} }")
+    == "2:{column}: x.a.p can't be copied: it has only a starting value"
+}
+
+test "only the copy of that very property is a mistake, wherever it's declared" {
+  sources = ` x.a { p ?= 1  q = 2 } x.b { p = 3 }`
+  expect mistake(`x.c { p = [x.a.id, x.a.q, x.b.p] }` + sources) == "no mistake"
+  expect mistake(`x.c { p = x.a.p }` + sources)
+    == "1:11: x.a.p can't be copied: it has only a starting value"
+}
+
+test "a starting value is checked as any other is" {
+  expect mistake(`x.a { p ?= x.b.id }`) == "1:12: x.b isn't declared"
+  expect mistake(`x.a { p = [] q ?= "-${x.a.p}" }`)
+    == "1:23: x.a.p is a list, which can't go inside a text"
+  expect mistake(`x.a { p ?= 1  p = 1 }`) == "1:15: p is set twice"
+  expect mistake(`x.a { id ?= 1 }`) == "1:7: id can't be set: it's given at creation"
+  expect mistake(`x.a { copies_from ?= [] }`)
+    == "1:1: copies_from can't be set: it's worked out from the references"
+  expect parse(`x.a { p ? = 1 }`) fails scan.ParseError { line: 1, column: 9, .. }
+}

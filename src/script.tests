@@ -50,3 +50,8 @@ test "a script that's cut short anywhere is refused" {
 test "a second script after the end is refused" {
   expect parse(sample + sample) fails scan.ParseError { line: 19, .. }
 }
+
+test "a script can't have a starting value" {
+  text = "for inventory 0 {each("create x.a", "update x.a @a")} \{\np ?= 1 } end"
+  expect parse(text) fails scan.ParseError { line: 2, column: 3, .. }
+}

@@ -156,10 +156,10 @@ pub fn read_value<L: Owned + Equal>(
   :list(items)
 }
 
-// Reads `name = …` entries between braces.
-pub fn read_block<V: Owned>(
+// Reads entries between braces. `read_rest` is given each one's name, and reads what follows it.
+pub fn read_entries<V: Owned>(
   edit input: Scanner,
-  read_entry: fn(edit Scanner) -> V fails scan.ParseError,
+  read_rest: fn(edit Scanner, Str) -> V fails scan.ParseError,
 ) -> Map<Text, V> {
   input.expect_token("\{")
   var entries = Map<Text, V>()
@@ -171,11 +171,21 @@ pub fn read_block<V: Owned>(
     }
 
     if entries.has(name) { fail input.error_at(start, "{name} is set twice") }
-    input.expect_token("=")
-    entries[name] = read_entry(edit input)
+    entries[name] = read_rest(edit input, name)
   }
 
   entries
+}
+
+// Reads `name = …` entries between braces.
+pub fn read_block<V: Owned>(
+  edit input: Scanner,
+  read_entry: fn(edit Scanner) -> V fails scan.ParseError,
+) -> Map<Text, V> {
+  read_entries(edit input, (edit rest, _) => {
+    rest.expect_token("=")
+    read_entry(edit rest)
+  })
 }
 
 pub fn read_properties<L: Owned + Equal>(
