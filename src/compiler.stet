@@ -8,9 +8,10 @@ import ./renames { Rename }
 import ./review
 import ./runner
 import ./script { Script }
+import ./standing
 import ./values { Layout, is_as_declared }
 
-pub fn compile(declared: Declarations, inventory: Inventory, fixed: Fixed) -> Text {
+pub fn compile(take declared: Declarations, inventory: Inventory, fixed: Fixed) -> Text {
   proved require values.is_closed(declared.layout), has_unique_addresses(inventory.resources)
 
   // The script, just as it's printed, has the renames and then the planner's steps, so their claims
@@ -18,33 +19,36 @@ pub fn compile(declared: Declarations, inventory: Inventory, fixed: Fixed) -> Te
   claim if succeeds {
     spec found = renames.find(declared, inventory.ids())
     spec renamed = renames.applied(inventory, found)
-    plan_for(found, declared.layout, renamed, fixed) returns plan
+    plan_for(found, declared, renamed, fixed) returns (_, plan)
       and script.parse(result) returns printed
       and printed.steps == plan.map(planned => planned.step)
   }
 
-  // It's accepted, and leads to what was declared.
+  // It's accepted, and leads to what was declared, with the values that stand.
   claim if succeeds {
-    script.parse(result) returns printed
+    spec renamed = renames.applied(inventory, renames.find(declared, inventory.ids()))
+    standing.layout(declared, renamed.layout()) returns wanted
+      and script.parse(result) returns printed
       and runner.apply(printed, inventory, fixed) returns outcome
-      and are_as_declared(declared.layout, outcome.inventory.resources)
+      and are_as_declared(wanted, outcome.inventory.resources)
   }
 
   // It has only the renames if nothing but names differs.
   claim if renames.find(declared, inventory.ids()) returns found
-      and are_as_declared(declared.layout, renames.applied(inventory, found).resources) {
+      and standing.layout(declared, renames.applied(inventory, found).layout()) returns wanted
+      and are_as_declared(wanted, renames.applied(inventory, found).resources) {
     succeeds and script.parse(result).only_renames()
   }
 
   // It has no steps if the inventory is as declared.
-  claim if are_as_declared(declared.layout, inventory.resources) {
+  claim if standing.layout(declared, inventory.layout()) returns wanted
+      and are_as_declared(wanted, inventory.resources) {
     succeeds and script.parse(result).steps.is_empty()
   }
 
-  wanted = declared.layout
   found = renames_for(declared, inventory)
   renamed = renames.applied(inventory, found)
-  plan = plan_for(found, wanted, renamed, fixed)
+  (wanted, plan) = plan_for(found, declared, renamed, fixed)
   text = review.text(plan, inventory_file.fingerprint(inventory), wanted, renamed, fixed)
   printed = read_back(text, plan) else panic("the script doesn't say what was planned")
   prove if every planned in plan { planned.step is :rename(_, _, _) } { printed.only_renames() }
@@ -57,28 +61,42 @@ pub fn compile(declared: Declarations, inventory: Inventory, fixed: Fixed) -> Te
 
 fn renames_for(declared: Declarations, inventory: Inventory) -> List<Rename> {
   proved require has_unique_addresses(inventory.resources)
-  claim if are_as_declared(declared.layout, inventory.resources) { succeeds and result.is_empty() }
+  claim if standing.layout(declared, inventory.layout()) returns wanted
+      and are_as_declared(wanted, inventory.resources) {
+    succeeds and result.is_empty()
+  }
 
   renames.find(declared, inventory.ids())
 }
 
-// `inventory` has the new names already.
-fn plan_for(found: [Rename], wanted: Layout, inventory: Inventory, fixed: Fixed) -> List<Planned> {
-  proved require values.is_closed(wanted), has_unique_addresses(inventory.resources)
+// Returns what counts as declared, and the steps that lead there. `inventory` has the new names
+// already.
+fn plan_for(
+  found: [Rename],
+  take declared: Declarations,
+  inventory: Inventory,
+  fixed: Fixed,
+) -> (Layout, List<Planned>) {
+  proved require values.is_closed(declared.layout), has_unique_addresses(inventory.resources)
   claim if succeeds {
-    planner.plan(wanted, inventory.layout(), inventory.ids(), fixed) returns rest
-      and identical(result, rename_steps(found) + rest)
+    standing.layout(declared, inventory.layout()) returns wanted
+      and identical(result.0, wanted)
+      and planner.plan(wanted, inventory.layout(), inventory.ids(), fixed) returns rest
+      and identical(result.1, rename_steps(found) + rest)
   }
 
-  claim if are_as_declared(wanted, inventory.resources) {
+  claim if standing.layout(declared, inventory.layout()) returns wanted
+      and are_as_declared(wanted, inventory.resources) {
     succeeds
-      and result.size == found.size
-      and every planned in result { planned.step is :rename(_, _, _) }
+      and result.1.size == found.size
+      and every planned in result.1 { planned.step is :rename(_, _, _) }
   }
 
   current = inventory.layout()
+  wanted = standing.layout(declared, current)
   proof layout_decides(wanted, current, inventory.resources)
-  rename_steps(found) + planner.plan(wanted, current, inventory.ids(), fixed)
+  plan = rename_steps(found) + planner.plan(wanted, current, inventory.ids(), fixed)
+  (wanted, plan)
 }
 
 fn rename_steps(found: [Rename]) -> List<Planned> {
@@ -144,12 +162,14 @@ pub proof fn planning_again_gives_no_steps(
   fixed: Fixed,
 ) {
   require values.is_closed(declared.layout), identical(later.layout, declared.layout)
+  require identical(later.starts, declared.starts)
   claim if inventory_file.parse(contents) returns before
       and compile(declared, before, fixed) returns text
       and script.parse(text) returns printed
       and runner.apply_to_file(printed, contents, fixed) returns applied {
     inventory_file.parse(applied.contents) returns after
-      and are_as_declared(declared.layout, after.resources)
+      and standing.layout(later, after.layout()) returns wanted
+      and are_as_declared(wanted, after.resources)
       and if compile(later, after, fixed) returns again { script.parse(again).steps.is_empty() }
   }
 
