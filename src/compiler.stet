@@ -162,7 +162,7 @@ pub proof fn planning_again_gives_no_steps(
   fixed: Fixed,
 ) {
   require values.is_closed(declared.layout), identical(later.layout, declared.layout)
-  require identical(later.starts, declared.starts)
+  require identical(later.starting, declared.starting)
   claim if inventory_file.parse(contents) returns before
       and compile(declared, before, fixed) returns text
       and script.parse(text) returns printed

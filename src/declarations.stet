@@ -27,11 +27,22 @@ type Resolved = Map<Slot, Value<Address>>
 pub type FormerNames = Map<Address, List<Address>>
 
 // The properties that each declaration sets with `?=`, if it has any.
-pub type Starts = Map<Address, Set<Text>>
+type Starts = Map<Address, Set<Text>>
+
+// A property that copies one of another resource's.
+pub data Copying { property: Text, source: Address }
+
+// A declaration's `?=` properties, and all of its copies. Its `copies_from` depends on which of the
+// starting values are used.
+pub data Starting { names: Set<Text>, copies: List<Copying> }
 
 // Apart from cycles, the layout has each resource after those that it names. A `?=` property has
 // its starting value there.
-pub data Declarations { layout: Layout, former_names: FormerNames = Map(), starts: Starts = Map() }
+pub data Declarations {
+  layout: Layout,
+  former_names: FormerNames = Map(),
+  starting: Map<Address, Starting> = Map(),
+}
 
 pub fn parse(text: Str) -> Declarations {
   claim if succeeds { values.is_closed(result.layout) }
@@ -39,7 +50,24 @@ pub fn parse(text: Str) -> Declarations {
   var source = syntax.start(text)
   (declared, former_names, starts) = read_declarations(edit source)
   layout = layout_of(declared, resolve_all(declared, starts, source))
-  Declarations { layout, former_names, starts }
+  starting = Map.of_pairs(starts.map((address, names) => {
+    (address, Starting { names, copies: copies_in(address, declared[address]) })
+  }))
+
+  Declarations { layout, former_names, starting }
+}
+
+fn copies_in(address: Address, written: Properties<Reference>) -> List<Copying> {
+  var copies = List<Copying>()
+  for property, value in written {
+    for reference in value.links() {
+      if reference.target.address != address and reference.target.property != "id" {
+        copies.push(Copying { property, source: reference.target.address })
+      }
+    }
+  }
+
+  copies
 }
 
 spec fn names_only_declared(value: Value<Reference>, declared: Declared) -> Bool {
@@ -142,7 +170,7 @@ fn unlinked_sources(
   named.keys().filter(target => target != address and not linked.has(target)).sorted()
 }
 
-fn list_of_ids(addresses: [Address]) -> Value<Address> {
+pub fn list_of_ids(addresses: [Address]) -> Value<Address> {
   claim every target: Address { result.mentions(target) == addresses.has(target) }
 
   :list(addresses.map(address => Item.string([:link(address)])))

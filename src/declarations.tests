@@ -100,7 +100,7 @@ test "a former name can't be declared again with a `was`, before it's listed or 
 test "a starting value is any value that = takes" {
   value = each("-1", "true", `"?="`, "x.b.id", "x.b.p", `"${x.a.q}-${x.b.id}"`, "[x.b.p, 2]")
   text = "x.a \{ p{each("?=", " ?= ", " # or\n?=\n")}{value}  q = 1 } x.b \{ p = [1] }"
-  expect parse(text).starts.map((address, names) => "{address}: {names.keys().join(" ")}")
+  expect parse(text).starting.map((address, its) => "{address}: {its.names.keys().join(" ")}")
     == ["x.a: p"]
   expect parse(text).layout == parse("x.a \{ p = {value}  q = 1 } x.b \{ p = [1] }").layout
 }

@@ -111,3 +111,37 @@ test "the warning about a pasted id goes by the value that stands" {
   expect not planned(`x.a { host ?= "db-1" }`, `x.a @a { host = "" } x.b @db-1 {}`)
     .contains("Warning")
 }
+
+// Returns the steps for x.c, which may copy from x.a and x.b.
+fn copier_steps(declared: Str, existing: Str) -> List<Text> {
+  steps(
+    `x.a { p = 1 } x.b { p = 2 }` + "x.c \{ {declared} }",
+    `x.a @a { p = 1 } x.b @b { p = 2 }` + "x.c @c \{ {existing} }",
+  )
+}
+
+test "a starting value's copy is recorded when it's used, and until it's no longer declared" {
+  expect copier_steps("p ?= x.a.p", "") == [`update x.c @c { p = 1 copies_from = [@a] }`]
+  expect copier_steps("p ?= x.a.p", "p = {each(1, 9)} {each("", "copies_from = [@a]")}").is_empty()
+  expect copier_steps("p ?= {each("1", "x.a.id", "x.b.p")}", "p = 9  copies_from = [@a]")
+    == [`update x.c @c { copies_from = unset }`]
+}
+
+test "a recorded copy is kept beside others, and through a replacement" {
+  expect copier_steps("p ?= x.b.p  q = x.a.p", "p = 9  q = 1  copies_from = [@b, @a]").is_empty()
+  expect copier_steps("p ?= x.b.p  image = x.a.p", "p = 9  copies_from = [@b]")
+    == [`create x.c { p = 9 image = 1 copies_from = [@a, @b] }`, "delete x.c @c"]
+}
+
+test "a copy is recorded once the value that stands no longer holds its source's id" {
+  expect copier_steps("peer ?= x.a.id  p = x.a.p", "peer = @a  p = 1").is_empty()
+  expect copier_steps("peer ?= x.a.id  p = x.a.p", "peer = @b  p = 1")
+    == [`update x.c @c { copies_from = [@a] }`]
+}
+
+test "a record is dropped for an id that the plan sets, but not for one that stands" {
+  expect copier_steps("peer ?= x.b.id  p = x.a.p", "peer = @a  p = 1  copies_from = [@a]")
+    .is_empty()
+  expect copier_steps("peer ?= x.a.id  p = x.a.p", "p = 1  copies_from = [@a]")
+    == [`update x.c @c { peer = @a copies_from = unset }`]
+}
