@@ -8,6 +8,7 @@ import ./planner
 import ./renames
 import ./runner
 import ./script { Step }
+import ./standing
 import ./syntax
 
 const node_count = 4
@@ -68,13 +69,22 @@ type Expression =
   | pair(Node, Node)   // A list of two ids, which makes cycles common.
   | list([Term?; 2])
 
+// Whether each node's properties are written with `?=`.
+type Starts = [[Bool; property_count]; node_count]
+
+const no_starts: Starts = [[false; property_count]; node_count]
+
 data World {
   is_dropped: [Bool; node_count],
   is_fixed: [[Bool; property_count]; 2],  // by kind
   expressions: [[Expression; property_count]; node_count],
+  starts: Starts,
 }
 
 type Edit = set(Node, Property, Expression) | toggle_node(Node) | toggle_fixed(Kind, Property)
+
+// Between plans, a property may be changed elsewhere, or go from `=` to `?=` or back.
+type Event = drift(Node, Property, Expression) | toggle_start(Node, Property)
 
 fn Reference.source(self) -> Text {
   match self {
@@ -115,11 +125,13 @@ fn World.term_value(self, term: Term, depth: Int) -> Spelled? {
   match term {
     :constant(constant) => :one(constant.spelling)
     :reference(:id(node)) => if @is_dropped[node] { none } else { :one("#{node}#") }
+    :reference(:same(node, property)) if @starts[node][property] => none
     :reference(:same(node, property)) => @value(node, property, depth + 1)
   }
 }
 
-// A property isn't declared if it leads nowhere, or would put a list inside a text.
+// A property isn't declared if it leads nowhere, copies a `?=` property, or would put a list
+// inside a text.
 fn World.value(self, node: Int, property: Int, depth: Int = 0) -> Spelled? {
   if @is_dropped[node] or depth > node_count * property_count { return none }
   match @expressions[node][property] {
@@ -162,20 +174,41 @@ fn World.nodes(self) -> List<Int> {
   List.filled_by(node_count, node => node).filter(node => not @is_dropped[node])
 }
 
-fn World.properties(self, node: Int, ids: [Text]) -> Map<Text, Text> {
-  var properties = Map<Text, Text>(), written = "", spelled = ""
+// Returns the value that stands, with each node's id in it as it is in `ids`.
+fn World.standing(self, node: Int, property: Int, cloud: Cloud, ids: [Text]) -> Text? {
+  if not @starts[node][property] or @value(node, property) is none { return none }
+  var value: Text = try cloud.value(node, "p{property}")
+  for other, id in ids { value = value.replace(cloud.id_of(other), id) }
+  value
+}
+
+fn World.properties(self, node: Int, cloud: Cloud, ids: [Text]) -> Map<Text, Text> {
+  var properties = Map<Text, Text>(), written = "", spelled = "", unused = "", stood = ""
   for property in 0..property_count {
-    if @value(node, property) is some(value) {
+    value = @value(node, property) else continue
+    source = @expressions[node][property].source().replace(Constant.like_syntax.spelling, "")
+    if @standing(node, property, cloud, ids) is some(kept) {
+      properties["p{property}"] = kept
+      unused.add(source)
+      stood.add(kept)
+    } else {
       properties["p{property}"] = filled(value.spelling(), ids)
-      written.add(@expressions[node][property].source().replace(Constant.like_syntax.spelling, ""))
+      written.add(source)
       spelled.add(value.spelling())
     }
   }
 
-  // It refers to every node that it names, even if no value has that node's id.
+  // It refers to every node that it names, even if no value has that node's id. A copy that's
+  // recorded stays so, whatever stands.
+  recorded = cloud.value(node, "copies_from") else ""
   sources = @nodes()
+    .filter(other => other != node and not spelled.contains("#{other}#"))
     .filter(other => {
-      other != node and written.contains(address_of(other)) and not spelled.contains("#{other}#")
+      if recorded.contains(cloud.id_of(other)) {
+        (written + unused).contains("{address_of(other)}.p")
+      } else {
+        written.contains(address_of(other)) and not stood.contains(ids[other])
+      }
     })
     .sorted_by(other => address_of(other))
 
@@ -193,7 +226,9 @@ fn World.source(self, namings: Namings) -> Text {
     if namings[node] != :plain { text.add(" was {former_names(node, namings).join(", ")}") }
     text.add(" \{\n")
     for property, expression in @expressions[node] {
-      if @value(node, property) is not none { text.add("p{property} = {expression.source()}\n") }
+      if @value(node, property) is none { continue }
+      sign = if @starts[node][property] { "?=" } else { "=" }
+      text.add("p{property} {sign} {expression.source()}\n")
     }
 
     text.add("}\n")
@@ -224,8 +259,8 @@ fn Thing.fixed_properties(self, world: World) -> Map<Text, Text> {
   @properties.filter((name, _) => @is_fixed(name, world))
 }
 
-fn World.thing(self, node: Int, ids: [Text]) -> Thing {
-  Thing { address: address_of(node), properties: @properties(node, ids) }
+fn World.thing(self, node: Int, cloud: Cloud, ids: [Text]) -> Thing {
+  Thing { address: address_of(node), properties: @properties(node, cloud, ids) }
 }
 
 // Every id has an @ and four digits, so none is part of another, or of a constant.
@@ -233,6 +268,10 @@ data Cloud { things: Map<Text, Thing> = Map(), last_id: Int = 1000 }
 
 fn Cloud.id_of(self, node: Int) -> Text {
   @things.keys().first_where(id => @things[id].address == address_of(node)) else "unknown{node}"
+}
+
+fn Cloud.value(self, node: Int, name: Str) -> Text? {
+  @things.get(@id_of(node))?.properties.get(name)
 }
 
 fn ids_in(list: Str) -> List<Text> {
@@ -268,7 +307,7 @@ fn Cloud.found(self, node: Int, world: World, namings: Namings) -> List<Text> {
 
 // What a node should come to. If its `copies_from` has the right ids, they stay in their order.
 fn Cloud.expected(self, node: Int, world: World, ids: [Text]) -> Thing {
-  var thing = world.thing(node, ids)
+  var thing = world.thing(node, self, ids)
   if @things.get(ids[node])?.properties.get("copies_from") is some(had)
       and thing.properties.get("copies_from") is some(declared)
       and ids_in(had).sorted() == ids_in(declared).sorted() {
@@ -284,7 +323,7 @@ fn surviving_ids(world: World, cloud: Cloud) -> List<Text> {
   for _ in 0..node_count {
     for node in world.nodes() {
       thing = cloud.things.get(ids[node]) else continue
-      if thing.fixed_properties(world) != world.thing(node, ids).fixed_properties(world) {
+      if thing.fixed_properties(world) != world.thing(node, cloud, ids).fixed_properties(world) {
         ids[node] = "unknown{node}"
       }
     }
@@ -309,7 +348,7 @@ fn are_stuck(take holders: Map<Text, Thing>, world: World) -> Bool {
 fn is_impossible(world: World, cloud: Cloud, ids: [Text]) -> Bool {
   var unborn = Map<Text, Thing>(), doomed = Map<Text, Thing>()
   for node in world.nodes() {
-    if not cloud.things.has(ids[node]) { unborn[ids[node]] = world.thing(node, ids) }
+    if not cloud.things.has(ids[node]) { unborn[ids[node]] = world.thing(node, cloud, ids) }
   }
 
   for id, thing in cloud.things {
@@ -319,6 +358,15 @@ fn is_impossible(world: World, cloud: Cloud, ids: [Text]) -> Bool {
   }
 
   are_stuck(unborn, world) or are_stuck(doomed, world)
+}
+
+// Whether a value that stands has the id of something that isn't declared.
+fn is_still_held(world: World, cloud: Cloud) -> Bool {
+  ids = List.filled_by(node_count, node => cloud.id_of(node))
+  removed = cloud.things.keys().filter(id => not world.nodes().any(node => ids[node] == id))
+  world.nodes().any(node => {
+    world.properties(node, cloud, ids).any((_, value) => removed.any(id => value.contains(id)))
+  })
 }
 
 fn bound(text: Str, placeholders: Map<Text, Text>) -> Text {
@@ -391,7 +439,7 @@ fn summary(world: World, cloud: Cloud, ids: [Text], renamed: Int) -> Text {
 
 // Of the names here, two are one slip apart just if they differ only in the digit that ends them.
 fn misspelling_warnings(world: World, cloud: Cloud, ids: [Text], steps: [Step]) -> List<Text> {
-  things = cloud.things.values() + world.nodes().map(node => world.thing(node, ids))
+  things = cloud.things.values() + world.nodes().map(node => world.thing(node, cloud, ids))
   var lines = List<Text>()
   for kind in Kind.all {
     for changed in 0..property_count {
@@ -438,6 +486,11 @@ fn check_change(world: World, edit cloud: Cloud, namings: Namings = no_was) {
     }
   }
 
+  if is_still_held(world, renamed) {
+    expect compiler.compile(wanted, before, list) fails standing.StillHeld { .. }
+    return
+  }
+
   survivors = surviving_ids(world, renamed)
   if is_impossible(world, renamed, survivors) {
     expect compiler.compile(wanted, before, list) fails planner.Impossible(_)
@@ -475,7 +528,26 @@ fn check_change(world: World, edit cloud: Cloud, namings: Namings = no_was) {
   }
 }
 
-fn check_history(first: World, rounds: [[Edit; 2]; 4], namings: [Namings; 4]) {
+// Sets or removes a property without a plan. The value may hold the id of any node that exists.
+fn Cloud.drift(edit self, node: Int, property: Int, expression: Expression, world: World) {
+  var elsewhere = World { ..world, starts: no_starts }
+  elsewhere.expressions[node][property] = expression
+  for other in 0..node_count { elsewhere.is_dropped[other] = not @things.has(@id_of(other)) }
+
+  ids = List.filled_by(node_count, other => @id_of(other))
+  edit thing = @things.get(ids[node]) else return
+  thing.properties.swap_remove("p{property}")
+  if elsewhere.value(node, property) is some(value) {
+    thing.properties["p{property}"] = filled(value.spelling(), ids)
+  }
+}
+
+fn check_history(
+  first: World,
+  rounds: [[Edit; 2]; 4],
+  namings: [Namings; 4],
+  events: [[Event?; 6]; 4] = [[none; 6]; 4],
+) {
   var world = first, cloud = Cloud {}
 
   // Nothing is fixed at first, so that any tangle can be built and then frozen.
@@ -492,12 +564,21 @@ fn check_history(first: World, rounds: [[Edit; 2]; 4], namings: [Namings; 4]) {
       }
     }
 
+    for event in events[round].filter_map(event => event) {
+      match event {
+        :drift(node, property, expression) => cloud.drift(node, property, expression, world)
+        :toggle_start(node, property) => {
+          world.starts[node][property] = not world.starts[node][property]
+        }
+      }
+    }
+
     check_change(world, edit cloud, namings[round])
   }
 }
 
 test "every script in a history keeps the rules" (first: World, rounds: [[Edit; 2]; 4]) {
-  check_history(first, rounds, [no_was; 4])
+  check_history(World { ..first, starts: no_starts }, rounds, [no_was; 4])
 }
 
 test "so does every script in a history with renames" (
@@ -505,7 +586,19 @@ test "so does every script in a history with renames" (
   rounds: [[Edit; 2]; 4],
   namings: [Namings; 4],
 ) {
-  check_history(first, rounds, namings)
+  check_history(World { ..first, starts: no_starts }, rounds, namings)
+}
+
+test "and in a history with starting values, and changes that are made elsewhere" (
+  first: World,
+  rounds: [[Edit; 2]; 4],
+  namings: [Namings; 4],
+  events: [[Event?; 6]; 4],
+) {
+  // Most references lead nowhere if nodes are dropped, so it also starts with all of them.
+  for world in [first, World { ..first, is_dropped: [false; node_count] }] {
+    check_history(world, rounds, namings, events)
+  }
 }
 
 test "if only names change, there are only renames, which keep every id and property" (
