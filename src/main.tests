@@ -540,6 +540,140 @@ test "a former name of another kind is a mistake" with scenarios {
   )
 }
 
+test "values that differ from their starting values cause no step" with scenarios {
+  declared = """
+    server.blue \{ image = "debian-12"  size ?= "small" }
+    server.green \{ image ?= "debian-13" }
+    dns.www \{ target ?= server.blue.id }
+    """
+  inventory = """
+    last_id 3
+    dns.www @dns-3 \{ target = @server-2 }
+    server.blue @server-1 \{ image = "debian-12"  size = "large" }
+    server.green @server-2 \{ image = "debian-12" }
+    """
+  steps = """
+    # No steps: the inventory is as declared.
+    for inventory c0fb2a9b5f8bd9a8fa47e2dc84950cc4
+
+    end
+    """
+
+  with_files(declared, inventory, fixed_list, () => {
+    expect run_command(plan_site) == printed(steps)
+  })
+}
+
+test "a new resource, or one that lacks the property, gets the starting value" with scenarios {
+  declared = """
+    server.web \{ port = 8080  size ?= "small"  workers ?= 2 }
+    server.cache \{ size ?= "tiny" }
+    dns.cache \{ target ?= server.cache.id }
+    """
+  inventory = `last_id 1  server.web @server-1 { port = 80  size = "large" }`
+  steps = """
+    # 2 to add, 1 to change in place, 0 to replace and 0 to remove, in 3 steps.
+    for inventory e85218c6293602b383080e48a933a406
+
+    # Add server.cache.
+    create server.cache \{
+      size = "tiny"
+    }
+
+    # Add dns.cache.
+    create dns.cache \{
+      target = <server.cache.id>
+    }
+
+    # Change server.web in place.
+    update server.web @server-1 \{
+      port = 8080  # was 80
+      workers = 2  # wasn't set
+    }
+
+    end
+    """
+
+  with_files(declared, inventory, fixed_list, () => {
+    expect run_command(plan_site) == printed(steps)
+  })
+}
+
+test "a large server that's renamed and replaced doesn't come back small" with scenarios {
+  declared = `server.app was server.web { image = "debian-13"  size ?= "small" }`
+  inventory = `last_id 1  server.web @server-1 { image = "debian-12"  size = "large" }`
+  steps = """
+    # 1 to rename, 0 to add, 0 to change in place, 1 to replace and 0 to remove, in 3 steps.
+    for inventory 234762cd0fb932156914d6f23c0e4287
+
+    # Rename server.web to server.app.
+    rename server.web @server-1 to server.app
+
+    # Replace server.app: image is fixed, and changes.
+    create server.app \{
+      image = "debian-13"  # was "debian-12"
+      size = "large"
+    }
+
+    # Delete the old server.app, which has been replaced.
+    delete server.app @server-1
+
+    end
+    """
+
+  with_files(declared, inventory, fixed_list, () => {
+    expect run_command(plan_site) == printed(steps)
+    expect run_command("apply - -i inventory -f fixed", input: steps) == printed("""
+      renamed server.web @server-1 to server.app
+      created server.app @server-2
+      deleted server.app @server-1
+      Applied 3 steps.
+      """)
+    expect run_command(plan_site) == printed("""
+      # No steps: the inventory is as declared.
+      for inventory 5c5b459c5131d9ba00262f515a568663
+
+      end
+      """)
+  })
+}
+
+test "copying a property that has a starting value is a mistake" with scenarios {
+  declared = """
+    server.web \{
+      size ?= "small"
+    }
+
+    server.spare \{
+      size = server.web.size
+    }
+    """
+
+  with_files(declared, "", fixed_list, () => {
+    expect run_command(plan_site)
+      == failed(1, "site:6:10: server.web.size can't be copied: it has only a starting value")
+  })
+}
+
+test "an inventory can't have a starting value" with scenarios {
+  inventory = "last_id 1\n\nserver.web @server-1 \{\n  size ?= \"large\"\n}\n"
+  with_files(`server.web { size ?= "small" }`, inventory, fixed_list, () => {
+    expect run_command(plan_site) == failed(1, "inventory:4:8: expected `=`")
+  })
+}
+
+test "a plan is refused if a value that stands refers to a resource that's removed" with scenarios {
+  declared = `server.blue {}  dns.www { target ?= server.blue.id }`
+  inventory = `server.blue @blue {}  server.green @green {}  dns.www @www { target = @green }`
+  with_files(declared, inventory, fixed_list, () => {
+    expect run_command(plan_site) == failed(
+      1,
+      "server.green is no longer declared, but can't be deleted: dns.www.target refers to it in "
+        + "the inventory, and that value stands because of ?=",
+    )
+  })
+}
+
 fn with_planned_steps(scene: fn()) {
   with_example(() => {
     write_file("steps", run_command(plan_site).stdout)
