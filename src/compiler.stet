@@ -1,7 +1,7 @@
 // Compiles declarations to the text of a script, which is rehearsed before anyone sees it.
 import ./declarations { Declarations }
 import ./fixed { Fixed }
-import ./inventory { Inventory, are_as_declared, has_unique_addresses, layout_decides }
+import ./inventory { Inventory, Resources, are_as_declared, has_unique_addresses, layout_decides }
 import ./inventory_file
 import ./planner { Planned }
 import ./renames { Rename }
@@ -9,10 +9,20 @@ import ./review
 import ./runner
 import ./script { Script }
 import ./standing
-import ./values { Layout, is_as_declared }
+import ./values { Address, Layout, is_as_declared }
+
+// The resources are as declared, with the values that stand in this inventory or an earlier one.
+pub spec fn is_reached(declared: Declarations, resources: Resources) -> Bool {
+  opaque
+  any wanted: Layout, current: Layout {
+    standing.is_settled(wanted, declared, current)
+      and values.is_closed(wanted)
+      and are_as_declared(wanted, resources)
+  }
+}
 
 pub fn compile(take declared: Declarations, inventory: Inventory, fixed: Fixed) -> Text {
-  proved require values.is_closed(declared.layout), has_unique_addresses(inventory.resources)
+  proved require declared.is_closed(), has_unique_addresses(inventory.resources)
 
   // The script, just as it's printed, has the renames and then the planner's steps, so their claims
   // hold of it.
@@ -31,6 +41,7 @@ pub fn compile(take declared: Declarations, inventory: Inventory, fixed: Fixed) 
       and script.parse(result) returns printed
       and runner.apply(printed, inventory, fixed) returns outcome
       and are_as_declared(wanted, outcome.inventory.resources)
+      and is_reached(declared, outcome.inventory.resources)
   }
 
   // It has only the renames if nothing but names differs.
@@ -41,8 +52,7 @@ pub fn compile(take declared: Declarations, inventory: Inventory, fixed: Fixed) 
   }
 
   // It has no steps if the inventory is as declared.
-  claim if standing.layout(declared, inventory.layout()) returns wanted
-      and are_as_declared(wanted, inventory.resources) {
+  claim if is_reached(declared, inventory.resources) {
     succeeds and script.parse(result).steps.is_empty()
   }
 
@@ -61,12 +71,16 @@ pub fn compile(take declared: Declarations, inventory: Inventory, fixed: Fixed) 
 
 fn renames_for(declared: Declarations, inventory: Inventory) -> List<Rename> {
   proved require has_unique_addresses(inventory.resources)
-  claim if standing.layout(declared, inventory.layout()) returns wanted
-      and are_as_declared(wanted, inventory.resources) {
-    succeeds and result.is_empty()
+  claim if is_reached(declared, inventory.resources) { succeeds and result.is_empty() }
+
+  ids = inventory.ids()
+  prove every wanted: Layout {
+    if are_as_declared(wanted, inventory.resources) {
+      every name: Address { ids.has(name) == wanted.has(name) }
+    }
   }
 
-  renames.find(declared, inventory.ids())
+  renames.find(declared, ids)
 }
 
 // Returns what counts as declared, and the steps that lead there. `inventory` has the new names
@@ -77,7 +91,7 @@ fn plan_for(
   inventory: Inventory,
   fixed: Fixed,
 ) -> (Layout, List<Planned>) {
-  proved require values.is_closed(declared.layout), has_unique_addresses(inventory.resources)
+  proved require declared.is_closed(), has_unique_addresses(inventory.resources)
   claim if succeeds {
     standing.layout(declared, inventory.layout()) returns wanted
       and identical(result.0, wanted)
@@ -92,7 +106,25 @@ fn plan_for(
       and every planned in result.1 { planned.step is :rename(_, _, _) }
   }
 
+  claim if is_reached(declared, inventory.resources) { succeeds and result.1.size == found.size }
+  claim if succeeds {
+    every after: Resources {
+      if are_as_declared(result.0, after) { is_reached(declared, after) }
+    }
+  }
+
   current = inventory.layout()
+  prove every reached: Layout, before: Layout {
+    if standing.is_settled(reached, declared, before)
+        and values.is_closed(reached)
+        and are_as_declared(reached, inventory.resources) {
+      standing.asks_nothing(declared, current)
+    }
+  } by {
+    layout_decides(reached, current, inventory.resources)
+    standing.stays_settled(declared, before, reached, current)
+  }
+
   wanted = standing.layout(declared, current)
   proof layout_decides(wanted, current, inventory.resources)
   plan = rename_steps(found) + planner.plan(wanted, current, inventory.ids(), fixed)
@@ -161,15 +193,14 @@ pub proof fn planning_again_gives_no_steps(
   contents: Str,
   fixed: Fixed,
 ) {
-  require values.is_closed(declared.layout), identical(later.layout, declared.layout)
+  require declared.is_closed(), identical(later.layout, declared.layout)
   require identical(later.starting, declared.starting)
   claim if inventory_file.parse(contents) returns before
       and compile(declared, before, fixed) returns text
       and script.parse(text) returns printed
       and runner.apply_to_file(printed, contents, fixed) returns applied {
     inventory_file.parse(applied.contents) returns after
-      and standing.layout(later, after.layout()) returns wanted
-      and are_as_declared(wanted, after.resources)
+      and is_reached(later, after.resources)
       and if compile(later, after, fixed) returns again { script.parse(again).steps.is_empty() }
   }
 
@@ -179,6 +210,21 @@ pub proof fn planning_again_gives_no_steps(
       and runner.apply_to_file(printed, contents, fixed) returns applied {
     outcome = runner.apply(printed, before, fixed)
     after = inventory_file.parse(applied.contents)
-    inventory.stays_as_declared(declared.layout, outcome.inventory.resources, after.resources)
+    stays_reached(declared, later, outcome.inventory.resources, after.resources)
+  }
+}
+
+// Neither the former names nor the order in the inventory's file matter.
+proof fn stays_reached(declared: Declarations, later: Declarations, a: Resources, b: Resources) {
+  require identical(later.layout, declared.layout), identical(later.starting, declared.starting)
+  require is_reached(declared, a), b == a
+  claim is_reached(later, b)
+
+  prove every wanted: Layout, current: Layout {
+    if standing.is_settled(wanted, declared, current) and are_as_declared(wanted, a) {
+      standing.is_settled(wanted, later, current) and are_as_declared(wanted, b)
+    }
+  } by {
+    inventory.stays_as_declared(wanted, a, b)
   }
 }

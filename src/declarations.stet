@@ -44,8 +44,13 @@ pub data Declarations {
   starting: Map<Address, Starting> = Map(),
 }
 
+// The layout has every resource that's linked to, or that has a starting value.
+pub spec fn Declarations.is_closed(self) -> Bool {
+  values.is_closed(@layout) and every address, _ in @starting { @layout.has(address) }
+}
+
 pub fn parse(text: Str) -> Declarations {
-  claim if succeeds { values.is_closed(result.layout) }
+  claim if succeeds { result.is_closed() }
 
   var source = syntax.start(text)
   (declared, former_names, starts) = read_declarations(edit source)

@@ -70,7 +70,7 @@ pub proof fn equal_layouts_are_alike(wanted: Layout, first: Layout, second: Layo
   claim is_as_declared(wanted, second)
 }
 
-spec fn have_same_values(before: Properties<Address>, after: Properties<Address>) -> Bool {
+pub spec fn have_same_values(before: Properties<Address>, after: Properties<Address>) -> Bool {
   every name: Text {
     if after.has(name) {
       before.has(name) and is_same(name, before[name], after[name])
