@@ -121,7 +121,6 @@ fn plan_for(
       standing.asks_nothing(declared, current)
     }
   } by {
-    layout_decides(reached, current, inventory.resources)
     standing.stays_settled(declared, before, reached, current)
   }
 

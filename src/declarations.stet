@@ -55,11 +55,18 @@ pub fn parse(text: Str) -> Declarations {
   var source = syntax.start(text)
   (declared, former_names, starts) = read_declarations(edit source)
   layout = layout_of(declared, resolve_all(declared, starts, source))
-  starting = Map.of_pairs(starts.map((address, names) => {
-    (address, Starting { names, copies: copies_in(address, declared[address]) })
-  }))
+  Declarations { layout, former_names, starting: starting_of(declared, starts) }
+}
 
-  Declarations { layout, former_names, starting }
+fn starting_of(declared: Declared, starts: Starts) -> Map<Address, Starting> {
+  claim every address, _ in result { declared.has(address) }
+
+  var starting = Map<Address, Starting>()
+  for address, names in starts {
+    starting[address] = Starting { names, copies: copies_in(address, declared[address]) }
+  }
+
+  starting
 }
 
 fn copies_in(address: Address, written: Properties<Reference>) -> List<Copying> {

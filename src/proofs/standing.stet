@@ -110,7 +110,6 @@ pub proof fn stays_settled(declared: Declarations, before: Layout, wanted: Layou
   require values.is_as_declared(wanted, after)
   claim asks_nothing(declared, after)
 
-  unfold values.is_as_declared(wanted, after)
   prove every holder: Address, kept: Properties<Address> {
     if wanted.has(holder)
         and declared.starting.has(holder)
@@ -127,16 +126,6 @@ pub proof fn stays_settled(declared: Declarations, before: Layout, wanted: Layou
         value.mentions(target) == values.holds(wanted, holder, name, target)
       }
     }
-  }
-
-  prove every held: StillHeld { not is_still_held(held, declared, after) } by {
-    unfold is_still_held(held, declared, after)
-  }
-
-  prove every again: Layout {
-    if is_settled(again, declared, after) { values.is_as_declared(again, after) }
-  } by {
-    unfold values.is_as_declared(again, after)
   }
 }
 
@@ -155,11 +144,12 @@ proof fn properties_stay(
     if values.links_to(again, target) { values.links_to(wanted, target) }
   }
 
-  unfold are_settled(wanted, declared, starting, before)
-  unfold are_settled(again, declared, starting, after)
   prove every name: Text { name == copies_from or again.get(name) == wanted.get(name) }
   prove every source: Address { is_recorded(source, after) == is_recorded(source, wanted) }
+
+  // Every `?=` property stands now, so no copy needs a new record, and no record has to go.
   prove every source: Address { is_recorded(source, again) == is_recorded(source, wanted) }
+
   records_agree(wanted, again)
 }
 
@@ -189,18 +179,6 @@ proof fn record_is_within(a: Properties<Address>, b: Properties<Address>) {
       item is :string([:link(source)]) and item.mentions(source) and is_recorded(source, a)
     }
 
-    prove first[0] is :string([:link(source)]) and is_recorded(source, b)
-    if b.get(copies_from) is some(:list(second)) {
-      prove every item in first { second.has(item) } by {
-        if item is :string([:link(source)]) {
-          prove is_recorded(source, b)
-          prove every other in second {
-            if other.mentions(source) { other == item }
-          }
-        }
-      }
-
-      pigeonhole(first, item => item, second)
-    }
+    if b.get(copies_from) is some(:list(second)) { pigeonhole(first, item => item, second) }
   }
 }
