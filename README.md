@@ -79,6 +79,29 @@ Only if none of those is there does it look for those that are.
 So there's a limit: if the inventory has both the new name and a former one that's declared again, the
 rename is taken as done.
 
+## Giving a property only a starting value
+
+If a property is managed elsewhere once its resource exists, write `?=` in place of `=`.
+
+```
+server.web {
+  image = "debian-12"
+  size ?= "small"
+}
+```
+
+If the inventory's resource has the property, its value there *stands*, and counts as declared, even if
+it's fixed. It's kept through a rename or a replacement, so a large server doesn't come back small. A
+resource that's new, or lacks the property, gets the starting value. Going back to `=` sets the declared
+value again, and dropping the line removes the property.
+
+- A reference can't copy a `?=` property. A starting value is checked for mistakes even if it isn't used.
+- An id in a value that stands is a reference like any other, so it follows that resource's replacement.
+  If that resource is no longer declared, `plan` names the property and stops. Declare the resource
+  again, or set the property with `=` for one plan.
+- The warning about a pasted id goes by the value that stands.
+- `?=` is a mistake in an inventory or a script, though an edited script may still set the property.
+
 ## The files
 
 In all of them, `#` begins a comment, and lines end in LF or CR LF. So that a file reads as it looks,
@@ -139,9 +162,11 @@ refused if the kind would change, or if any resource has the new name at that po
 ## How sure it is
 
 The proofs are about runs that don't panic. They start from what the files were read as, since the
-readers' grammar is only tested. "As declared" leaves out the order in `copies_from`.
+readers' grammar is only tested. "As declared" counts the values that stand, and leaves out the order in
+`copies_from`.
 
-**Proved of the declarations,** once their values are worked out (`layout_of` in src/declarations.stet)
+**Proved of the declarations,** once their values are worked out, and before any value stands (`layout_of`
+in src/declarations.stet)
 - No resource or property is lost, and none but `copies_from` is added.
 - Each resource is given the id of every other one that it names, in a value or in `copies_from`.
 
@@ -149,6 +174,13 @@ readers' grammar is only tested. "As declared" leaves out the order in `copies_f
 - A resource is renamed exactly when it's the only one that a declaration finds, by the rule above, and
   has a former name. If a declaration finds several, there's no script, and the refusal has them all.
 - If the inventory is as declared once those renames are made, the script has only renames.
+
+**Proved of the values that stand,** in the renamed inventory (src/standing.stet)
+- If the inventory has a `?=` property, that value is the one that the plan has to end with. Every other
+  property keeps its declared or starting value, but for `copies_from`. A resource without `?=` is untouched.
+- If a value that stands refers to a resource that's no longer declared, there's no script.
+- A resource is still given the id of each one that it copies from, unless only an unused starting value
+  does so. Finding those copies in its declaration is only tested.
 
 **Proved of the rest of every plan,** which starts from the renamed inventory (src/planner.stet, in the
 terms of src/plan_rules.stet)
@@ -196,11 +228,13 @@ a file's format can stop a run, but can't break this rule.
 **Only tested**
 - That those checks never fail, and that `apply` accepts a valid script that was edited by hand. Random
   histories of edits, with two kinds of resource and every form of value, are compared with a plain
-  model. Generated sites with awkward names and texts go through all three formats.
+  model. Some have starting values, and changes that are made elsewhere. Generated sites with awkward
+  names and texts go through all three formats.
 - What the files' syntax means, the values that references come to, and that the fingerprint tells
   inventories apart.
 - Which former names are mistakes, and the order of the renames. That renaming in the declarations leaves
   their values as they were, and that a script of renames leaves `last_id` alone.
+- The mistakes in using `?=`, and that a resource with no value that stands is planned just as with `=`.
 - Which characters are written as escapes.
 - The script's summary, comments and warnings, and the log that `apply` prints.
 - That no update is needless or repeated. The rehearsal only compares the end result.
@@ -210,4 +244,4 @@ a file's format can stop a run, but can't break this rule.
   despite a crash, a power cut or another run beside it.
 - Size: a chain of 30,000 servers is built, replaced and removed in a few seconds. A change to 50,000
   servers, with a fixed list of 10,000 entries, is planned in a second or two. Renaming 50,000 servers
-  takes about as long as replacing them.
+  takes about as long as replacing them. So does replacing 50,000 that have starting values.
