@@ -54,7 +54,14 @@ pub fn parse(text: Str) -> Declarations {
 
   var source = syntax.start(text)
   (declared, former_names, starts) = read_declarations(edit source)
-  layout = layout_of(declared, resolve_all(declared, starts, source))
+  resolved = resolve_all(declared, starts, source)
+
+  // This isn't needed, but it spares the prover a long search.
+  prove every holder: Address, target: Address {
+    if declared.has(holder) and is_named(declared[holder], target) { declared.has(target) }
+  }
+
+  layout = layout_of(declared, resolved)
   Declarations { layout, former_names, starting: starting_of(declared, starts) }
 }
 
