@@ -162,25 +162,30 @@ refused if the kind would change, or if any resource has the new name at that po
 ## How sure it is
 
 The proofs are about runs that don't panic. They start from what the files were read as, since the
-readers' grammar is only tested. "As declared" counts the values that stand, and leaves out the order in
-`copies_from`.
+readers' grammar is only tested. Below, a value that stands counts as declared, and the order in
+`copies_from` doesn't matter.
 
-**Proved of the declarations,** once their values are worked out, and before any value stands (`layout_of`
-in src/declarations.stet)
+The proofs about deleting go by the ids that the inventory holds. So they protect the source of a copy
+only while the resource that copied it has its id, in `copies_from` or in another property.
+
+**Proved of the declarations,** once their references are followed, and with each `?=` read as `=`
+(`layout_of` in src/declarations.stet)
 - No resource or property is lost, and none but `copies_from` is added.
 - Each resource is given the id of every other one that it names, in a value or in `copies_from`.
 
 **Proved of the renames** (src/renames.stet and src/compiler.stet)
-- A resource is renamed exactly when it's the only one that a declaration finds, by the rule above, and
-  has a former name. If a declaration finds several, there's no script, and the refusal has them all.
+- A resource is renamed exactly when a declaration finds it under a former name, and finds no other (see
+  "Renaming a resource"). If a declaration finds several, there's no script, and the refusal has them all.
 - If the inventory is as declared once those renames are made, the script has only renames.
 
 **Proved of the values that stand,** in the renamed inventory (src/standing.stet)
-- If the inventory has a `?=` property, that value is the one that the plan has to end with. Every other
-  property keeps its declared or starting value, but for `copies_from`. A resource without `?=` is untouched.
+- If a property is declared with `?=` and the inventory has a value for it, the plan aims for that value.
+  For every other property but `copies_from`, it aims for the declared or starting value.
 - If a value that stands refers to a resource that's no longer declared, there's no script.
-- A resource is still given the id of each one that it copies from, unless only an unused starting value
-  does so. Finding those copies in its declaration is only tested.
+- A resource is given the id of each one that it copies from. That's proved for a copy made with `=`, or
+  by a starting value that this plan uses. If an earlier plan used it, the id can be lost (see REVIEWS.md).
+
+Finding a declaration's `?=` properties and its copies is only tested.
 
 **Proved of the rest of every plan,** which starts from the renamed inventory (src/planner.stet, in the
 terms of src/plan_rules.stet)
@@ -196,7 +201,7 @@ terms of src/plan_rules.stet)
 - The planner's view of the inventory has just the inventory's resources, properties and ids.
 
 That the steps set the declared values, and that no create or delete is repeated, isn't proved of the
-planner. The rehearsal below checks it.
+planner. It's checked on every run, by the rehearsal below.
 
 **Proved of the search for misspellings** (src/slips.stet). Each pair that it finds is one slip apart. That
 it misses none, and which properties and entries it's given, are only tested.
