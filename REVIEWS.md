@@ -68,3 +68,65 @@ Each of these was seen. None counts as a bug, but each could hurt. The worst com
   device, eight applies at once, and applies that were killed partway.
 - 50,000 resources as a ring, a chain of copies, a hub and a list of former names; 1,000 that all refer to
   each other; and a text of several megabytes. No run took over four seconds.
+
+## 2027-01-08, a second review, at 90b2977
+
+No new bug was found that could hurt, but one harmless answer goes against NOTES.md. The bug above is
+still there.
+
+### Bug (harmless): a new id isn't above the number that ends a hand-written one
+
+Take the inventory `server.a @vm7 {}` and an empty fixed list. Plan and apply `server.a {}  server.b {}`.
+
+**The right answer.** server.b gets `@server-8`, as it does if the first id is `@vm-7`. NOTES.md says that
+a new id's number is above "the number that ends any id" in the inventory.
+
+**What it did.** server.b got `@server-1`. The ids `@42` and `@x_9` didn't count either. No id can be given
+out twice this way, so it may be that NOTES.md says more than you want.
+
+### For the owner to decide
+
+Each of these was seen, and none counts as a bug. The worst come first.
+
+1. **A `was` that stays can later destroy the live resource.** Declare `server.archive was server.db` and a
+   new server.db with another fixed image, and apply that. If the archive is then deleted elsewhere, the
+   same declarations rename the live database to server.archive, replace it, and add a new server.db.
+   That follows README.md's rule, but README.md also says that "`was` can stay for good". Should a plan
+   warn when it takes a former name that's declared again?
+2. **A script for staging can run on production.** The fingerprint goes by contents, and two inventories
+   that were built by the same steps have the same ids. A script that was planned to empty one deleted
+   the other's database, with exit 0. Likewise an old script ran again once its change had been undone.
+   Should an inventory have a name, or a count of its applies?
+3. **A change from elsewhere can be lost in the instant that `apply` saves.** Another program set a `?=`
+   size to `"large"`, in place, at a random moment of an apply on 20 servers. Of 791 writes that came before
+   the save, 756 had the script refused as stale. The other 35 were lost, with exit 0 and the size small
+   again. `stet doc io.update` names this gap, but README.md doesn't. How should an autoscaler take its turn?
+4. **In a cycle, a copy's source can be deleted first** (allowed by NOTES.md). Apply
+   `server.a { port = 80  peer = server.b.id }  server.b { port = server.a.port }`, and remove both. The
+   plan unsets `copies_from`, and deletes server.a while server.b still has its port. Unsetting `peer`
+   would have kept the order.
+5. **A second `--inventory` silently overrides the first,** as a second `--fixed` does. `apply` rewrote the
+   second file. It also replaces the file, so another hard link to it keeps the old inventory.
+6. **More slips pass unseen.**
+   - `db = "server.db.id"`, with quotes, is plain text, so server.db was removed with no warning.
+   - `server.pg was server.bd` removed server.db and added server.pg, with no word about the former name.
+   - One declaration with `imgae` makes the entry `server.imgae` used, which ends its warning for every server.
+   - In an edited script, unsetting a misspelled property does nothing, but is logged as "updated".
+7. **The order of the declarations decides how much a cycle puts off.** Three servers that name a balancer
+   which lists them took 5 steps with the balancer first. With it last they took 7, and every server was
+   created without it.
+
+### What else was tried, with nothing found
+
+- 15,000 random plans through the built program, some with a malformed `copies_from` in the inventory. About
+  13,700 gave a script. Each was checked for its "was" comments, both kinds of warning, needless updates, and
+  properties put off or unset outside a cycle. Shuffling the declarations never changed what was added,
+  changed, replaced or removed. Renaming about half of the resources afterwards gave only renames.
+- About 55,000 edited scripts, with steps dropped, moved, repeated or added, against a separately written
+  `apply`. It accepted the same 19,000 or so, with the same results, and the rest left the file alone.
+- About 55,000 files with bytes added or dropped. None caused a panic.
+- The inventory's owner and mode, odd file names, a folder or a named pipe in its place, a limit on file
+  size, closed standard streams, and replacing it during an apply.
+- Lines and columns after a byte order mark, CR LF, tabs and emoji, and the report of a cycle of copies.
+- One resource with 50,000 properties, a text with 100,000 references, 50,000 kinds, 50,000 servers in a
+  two-way ring, and 10,000 fixed entries of one kind. No run took over four seconds.
