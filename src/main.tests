@@ -495,6 +495,22 @@ test "a former name may be declared again, as another resource" with scenarios {
   })
 }
 
+test "an old `was` doesn't destroy the resource that has the former name now" with scenarios {
+  declared = """
+    server.archive was server.db \{ image = "postgres-16" }
+    server.db \{ image = "postgres-17" }
+    """
+  inventory = `last_id 2  server.db @server-2 { image = "postgres-17" }`
+
+  with_files(declared, inventory, fixed_list, () => {
+    expect run_command(plan_site) == failed(
+      1,
+      "server.db @server-2 would be renamed to server.archive and then replaced, though server.db "
+        + "is declared again: drop the former name, or rename it in a plan of its own",
+    )
+  })
+}
+
 const two_servers = `last_id 2  server.db @server-1 {}  server.postgres @server-2 {}`
 
 test "a plan is refused if a declaration finds several resources" with scenarios {
