@@ -44,6 +44,16 @@ pub fn compile(take declared: Declarations, inventory: Inventory, fixed: Fixed) 
       and is_reached(declared, outcome.inventory.resources)
   }
 
+  // A resource whose name is still declared is never deleted under another name.
+  claim if succeeds {
+    script.parse(result) returns printed
+      and every rename in renames.find(declared, inventory.ids()) {
+        if declared.layout.has(rename.from) {
+          every step in printed.steps { not (step is :delete(_, id) and id == rename.id) }
+        }
+      }
+  }
+
   // It has only the renames if nothing but names differs.
   claim if renames.find(declared, inventory.ids()) returns found
       and standing.layout(declared, renames.applied(inventory, found).layout()) returns wanted

@@ -497,6 +497,18 @@ fn check_change(world: World, edit cloud: Cloud, namings: Namings = no_was) {
     return
   }
 
+  // Nothing is both renamed from a name that's declared again, and replaced.
+  for node in world.nodes().sorted_by(node => address_of(node)) {
+    id = renamed.id_of(node)
+    from = cloud.things.get(id)?.address else continue
+    is_declared_again = world.nodes().any(other => other != node and address_of(other) == from)
+    if is_declared_again and survivors[node] != id {
+      answer = compiler.compile(wanted, before, list) catch refusal { "{refusal}" }
+      expect answer.starts_with("{from} {id} would be renamed to {address_of(node)} ")
+      return
+    }
+  }
+
   text = compiler.compile(wanted, before, list)
   expect text.starts_with(summary(world, renamed, survivors, first_steps.size))
 
@@ -599,6 +611,16 @@ test "and in a history with starting values, and changes that are made elsewhere
   for world in [first, World { ..first, is_dropped: [false; node_count] }] {
     check_history(world, rounds, namings, events)
   }
+}
+
+// A history seldom comes to this.
+test "and in a rename from names that are declared again" (world: World) {
+  var cloud = Cloud {}
+  first = World { ..world, is_dropped: [true, true, false, false] }
+  check_change(World { ..first, is_fixed: [[false; property_count]; 2] }, edit cloud)
+
+  namings: Namings = [:takes_over, :takes_over, :plain, :plain]
+  check_change(World { ..world, is_dropped: [false; node_count] }, edit cloud, namings)
 }
 
 test "if only names change, there are only renames, which keep every id and property" (
