@@ -27,6 +27,7 @@ The ticket for `?=` doesn't say what happens when a value that stands meets rule
    renames, and every resource keeps its id and its properties.
 10. If the inventory's resource has a `?=` property, that value *stands*, even through a rename or a
     replacement. A plan never sets it back to its starting value.
+11. No plan both renames a resource from a name that's declared again and replaces it.
 
 ## Other rules
 - A replacement creates first, so the old resource and the new one exist together for a while.
@@ -34,6 +35,8 @@ The ticket for `?=` doesn't say what happens when a value that stands meets rule
 - Renaming a resource without `was` removes it and adds another.
 - A former name that's listed twice is reported where it comes second. No comma follows the last one.
 - If several declarations each find several resources, the plan names those of just one declaration.
+- If several renames break rule 11, the refusal names the first by new name. A plan that has a cycle of
+  fixed properties, or is blocked by a value that stands, is refused for that instead.
 - If an edited script renames a resource that it created, by its real id, the placeholder takes the new
   name too.
 - A `?=` property can't be copied even by its own resource, or by a starting value that isn't used.

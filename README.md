@@ -72,12 +72,18 @@ But that one can't have a `was` of its own, so a swap takes several plans.
 `plan` looks in the inventory for the present name, and for the former names that aren't declared again.
 Only if none of those is there does it look for those that are.
 - If it finds none, the resource is added as usual.
-- If it finds just the present name, nothing is renamed, so `was` can stay for good.
+- If it finds just the present name, nothing is renamed, so `was` can stay, within the limits below.
 - If it finds just one former name, that resource is renamed.
 - If it finds several, it names them all and stops.
 
-So there's a limit: if the inventory has both the new name and a former one that's declared again, the
-rename is taken as done.
+So a former name that's declared again has limits. Take `server.archive was server.db`, beside a new
+server.db.
+- If the inventory has both names, the rename is taken as done.
+- If server.archive is later deleted elsewhere, that `was` finds the new server.db. The files can't tell
+  which you meant, so `plan` refuses to both rename it and replace it. Drop the former name, or rename in
+  a plan of its own.
+- Such a rename still goes ahead if nothing replaces the resource. So drop that former name once every
+  inventory has been renamed.
 
 ## Giving a property only a starting value
 
@@ -176,6 +182,8 @@ only while the resource that copied it has its id, in `copies_from` or in anothe
 **Proved of the renames** (src/renames.stet and src/compiler.stet)
 - A resource is renamed exactly when a declaration finds it under a former name, and finds no other (see
   "Renaming a resource"). If a declaration finds several, there's no script, and the refusal has them all.
+- No plan deletes a resource that it renames from a name that's declared again. The check for that refuses
+  no other plan.
 - If the inventory is as declared once those renames are made, the script has only renames.
 
 **Proved of the values that stand,** in the renamed inventory (src/standing.stet)
@@ -237,8 +245,9 @@ a file's format can stop a run, but can't break this rule.
   names and texts go through all three formats.
 - What the files' syntax means, the values that references come to, and that the fingerprint tells
   inventories apart.
-- Which former names are mistakes, and the order of the renames. That renaming in the declarations leaves
-  their values as they were, and that a script of renames leaves `last_id` alone.
+- Which former names are mistakes, the order of the renames, and which of several a refusal names. That
+  renaming in the declarations leaves their values as they were, and that a script of renames leaves
+  `last_id` alone.
 - The mistakes in using `?=`, and that a resource with no value that stands is planned just as with `=`.
 - Which characters are written as escapes.
 - The script's summary, comments and warnings, and the log that `apply` prints.

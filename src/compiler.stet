@@ -109,6 +109,12 @@ fn plan_for(
       and identical(result.1, rename_steps(found) + rest)
   }
 
+  claim if succeeds {
+    every rename in found {
+      not renames.is_also_replaced(rename, declared.layout, result.1)
+    }
+  }
+
   claim if standing.layout(declared, inventory.layout()) returns wanted
       and are_as_declared(wanted, inventory.resources) {
     succeeds
@@ -137,6 +143,7 @@ fn plan_for(
   wanted = standing.layout(declared, current)
   proof layout_decides(wanted, current, inventory.resources)
   plan = rename_steps(found) + planner.plan(wanted, current, inventory.ids(), fixed)
+  renames.check_replacements(found, wanted, plan)
   (wanted, plan)
 }
 

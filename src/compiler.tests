@@ -281,3 +281,43 @@ test "after the renames, a script is as if the inventory had the new names" {
   expect renaming[4] == "rename network.a @n to network.z"
   expect renaming[8..] == plain[2..]
 }
+
+// Returns the rename that a plan is refused for.
+fn refused_rename(declared: Str, existing: Str) -> Text? {
+  _ = compiled(declared, existing, "x.image x-.image") catch renames.AlsoReplaced(problem) {
+    return "{problem.rename.from} {problem.rename.id} to {problem.rename.to}"
+  }
+
+  none
+}
+
+test "a rename from a name that's declared again is refused, whatever forces the replacement" {
+  (now, was) = each(
+    ("image = 2", "image = 1"),
+    ("", "image = 1"),
+    ("image ?= 1", ""),
+    ("image = x.c.id", "image = @c"),
+    ("image ?= 1", "image = @c"),
+  )
+  declared = "x.b was x.a \{ {now} } x.c \{ image = 2 }"
+  existing = "x.a @a \{ {was} } x.c @c \{ image = 1 }"
+  expect refused_rename(declared + `x.a {}`, existing) == "x.a @a to x.b"
+  expect refused_rename(declared, existing) is none
+}
+
+test "only the name that's renamed from counts, and only that resource's replacement" {
+  declared = `x.b was x.a, x.old { image = 2  size = 2 } x.a { image = 3 } x.c { image = 2 }`
+  existing = each(
+    `x.old @o { image = 1 } x.a @a { image = 1 }`,
+    `x.b @b { image = 1 } x.a @a { image = 1 }`,
+    `x.a @a { image = 2  size = 1 } x.c @c { image = 1 }`,
+  )
+  expect refused_rename(declared, existing) is none
+}
+
+test "of several such renames, the refusal names the first by its whole new name" {
+  declared = `x.a was x.1 {} x-.d was x-.2 {} x-.c was x-.3 {} x-.b was x-.4 {}`
+    + `x.1 {} x-.2 {} x-.3 {} x-.4 {}`
+  existing = `x.1 @1 { image = 1 } x-.2 @2 { image = 1 } x-.3 @3 { image = 1 } x-.4 @4 {}`
+  expect refused_rename(declared, existing) == "x-.3 @3 to x-.c"
+}

@@ -1,12 +1,16 @@
 // Works out which resources the inventory has under a former name.
 import ./declarations { Declarations }
 import ./inventory { Inventory, has_unique_addresses }
+import ./planner { Planned }
 import ./values { Address, Id, Layout }
 
 pub data Rename { from: Address, id: Id, to: Address }
 
 // The inventory has several resources that one declaration could mean.
 pub data Ambiguous { declared: Address, found: List<Address> }
+
+// A plan would rename a resource from a name that's declared again, and also replace it.
+pub data AlsoReplaced { rename: Rename }
 
 // The declaration's present name, or a former one that isn't declared again.
 spec fn is_first_choice(
@@ -123,9 +127,38 @@ pub fn applied(take inventory: Inventory, renames: [Rename]) -> Inventory {
   inventory
 }
 
+// A resource that's renamed is declared, so it's deleted only if it's replaced.
+pub spec fn is_also_replaced(rename: Rename, wanted: Layout, plan: [Planned]) -> Bool {
+  wanted.has(rename.from)
+    and any planned in plan { planned.step is :delete(_, id) and id == rename.id }
+}
+
+// A resource with a former name that's declared again may be the one that's meant to have that name
+// now. The files can't tell, so a plan may rename it, but not destroy it.
+pub fn check_replacements(renames: [Rename], wanted: Layout, plan: [Planned]) {
+  claim succeeds == every rename in renames { not is_also_replaced(rename, wanted, plan) }
+  claim if fails problem {
+    renames.has(problem.rename) and is_also_replaced(problem.rename, wanted, plan)
+  }
+
+  deleted =
+    Set.of(plan.filter_map(planned => if planned.step is :delete(_, id) { id } else { none }))
+  for rename in renames {
+    if wanted.has(rename.from) and deleted.has(rename.id) { fail AlsoReplaced { rename } }
+  }
+}
+
 pub Ambiguous is Shown {
   fn text(self) -> Text {
     names = @found.map(name => "{name}").join(", ")
     "{@declared} could be any of these, which are all in the inventory: {names}"
+  }
+}
+
+pub AlsoReplaced is Shown {
+  fn text(self) -> Text {
+    Rename { from, id, to } = @rename
+    "{from} {id} would be renamed to {to} and then replaced, though {from} is declared again: "
+      + "drop the former name, or rename it in a plan of its own"
   }
 }
