@@ -746,6 +746,28 @@ test "apply reports a mistake in the inventory, and leaves it alone" with scenar
   })
 }
 
+test "an option that's given twice is refused, in any spelling, even with the same file"
+    with scenarios {
+  command = each("plan site", "apply steps", "apply -")
+  (name, rest) = each(("fixed", "-i inventory"), ("inventory", "-f fixed"))
+  spellings: List<Text> = ["-{name[..1]} ", "-{name[..1]}", "--{name} ", "--{name}="]
+  with_planned_steps(() => {
+    write_file("other", if name == "fixed" { "network.cidr".bytes } else { existing })
+    other = read_file("other")
+    steps = read_file("steps") else panic("it was just planned")
+    for first in spellings {
+      for second in spellings {
+        for file in [name, "other"] {
+          expect run_command("{command} {first}{name} {rest} {second}{file}", input: steps)
+            == failed(2, "--{name} was given twice (see --help)")
+        }
+      }
+    }
+
+    expect read_file("inventory") == existing.utf8() and read_file("other") == other
+  })
+}
+
 test "whatever fails, the inventory is the old one or the new one" with scenarios {
   with_planned_steps(() => check_all_or_nothing(apply_steps, reads: [plan_site]))
 }
