@@ -14,7 +14,7 @@ The ticket for `?=` doesn't say what happens when a value that stands meets rule
 1. Nothing is deleted while another resource still refers to it. Copying a property is referring, which
    `copies_from` records.
 2. A resource is replaced only when a fixed property changes, or depends on an id that isn't known yet.
-3. A fixed property is never changed in place.
+3. A property that's in any fixed list that was given is never changed in place. A second list is refused.
 4. After a script is applied, the inventory is what was declared, but for the order in `copies_from`.
    A value that stands counts as declared. Planning again gives no steps, whether `was` is left in or
    taken out.

@@ -44,7 +44,7 @@ Now change the network's `cidr` in site.decl and plan again, to see one replacem
 
 `apply -` reads the script from standard input. The exit code is 1 for a mistake in a file or a
 change that's refused, 2 for a bad command line or a file that can't be read or saved, and 3 if
-output was lost.
+output was lost. Giving `--inventory` or `--fixed` twice is a bad command line, even with the same file.
 
 ## Renaming a resource
 

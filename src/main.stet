@@ -130,7 +130,7 @@ fn apply(source: cli.FileOrDash, sources: Sources) {
 }
 
 fn main() -> u8 {
-  options = cli.read<Options>("stepwise") catch e { return cli.report(e) }
+  options = cli.read<Options>("stepwise", reject_repeats: true) catch e { return cli.report(e) }
   match options.command {
     :plan(declared, sources) => plan(declared, sources)
     :apply(source, sources) => apply(source, sources)
