@@ -145,3 +145,28 @@ test "a record is dropped for an id that the plan sets, but not for one that sta
   expect copier_steps("peer ?= x.a.id  p = x.a.p", "p = 1  copies_from = [@a]")
     == [`update x.c @c { peer = @a copies_from = unset }`]
 }
+
+// Returns the inventory's file after a plan has been applied to it.
+fn applied(declared: Str, existing: Str) -> Text {
+  runner.apply_to_file(
+    script.parse(planned(declared, existing)),
+    existing,
+    fixed.parse(""),
+  ).contents
+}
+
+const source_last: List<Text> = ["delete x.b @x-2", "delete x.a @x-1"]
+
+test "a starting value's source is deleted last, though its id was held for a while" {
+  var existing = ""
+  for peer in ["", "peer = x.a.id", ""] {
+    existing = applied("x.a \{ port = 80 } x.b \{ port ?= x.a.port  {peer} }", existing)
+  }
+
+  expect steps("", existing) == source_last
+}
+
+test "a copy's source is deleted last, though the value that held its id was pointed elsewhere" {
+  existing = applied(`x.a { port = 80 } x.b { port = x.a.port  peer ?= x.a.id }`, "")
+  expect steps("", existing.replace("peer = @x-1", "peer = 0")) == source_last
+}
