@@ -183,32 +183,33 @@ fn World.standing(self, node: Int, property: Int, cloud: Cloud, ids: [Text]) -> 
 }
 
 fn World.properties(self, node: Int, cloud: Cloud, ids: [Text]) -> Map<Text, Text> {
-  var properties = Map<Text, Text>(), written = "", spelled = "", unused = "", stood = ""
+  var properties = Map<Text, Text>(), plain = "", spelled = "", used = "", unused = ""
   for property in 0..property_count {
     value = @value(node, property) else continue
     source = @expressions[node][property].source().replace(Constant.like_syntax.spelling, "")
-    if @standing(node, property, cloud, ids) is some(kept) {
-      properties["p{property}"] = kept
-      unused.add(source)
-      stood.add(kept)
-    } else {
-      properties["p{property}"] = filled(value.spelling(), ids)
-      written.add(source)
+    kept = @standing(node, property, cloud, ids)
+    if not @starts[node][property] {
+      plain.add(source)
       spelled.add(value.spelling())
+    } else if kept is none {
+      used.add(source)
+    } else {
+      unused.add(source)
     }
+
+    properties["p{property}"] = kept else filled(value.spelling(), ids)
   }
 
-  // It refers to every node that it names, even if no value has that node's id. A copy that's
-  // recorded stays so, whatever stands.
+  // A copy that's made with `=` is recorded unless a `=` property has that node's id. A starting
+  // value's is recorded once it's used, and stays so.
   recorded = cloud.value(node, "copies_from") else ""
   sources = @nodes()
-    .filter(other => other != node and not spelled.contains("#{other}#"))
+    .filter(other => other != node)
     .filter(other => {
-      if recorded.contains(cloud.id_of(other)) {
-        (written + unused).contains("{address_of(other)}.p")
-      } else {
-        written.contains(address_of(other)) and not stood.contains(ids[other])
-      }
+      copied = "{address_of(other)}.p"
+      (plain.contains(copied) and not spelled.contains("#{other}#"))
+        or used.contains(copied)
+        or (unused.contains(copied) and recorded.contains(cloud.id_of(other)))
     })
     .sorted_by(other => address_of(other))
 

@@ -27,6 +27,13 @@ pub fn layout(take declared: Declarations, current: Layout) -> Layout {
     }
   }
 
+  // A copy stays on record, whatever becomes of the other properties.
+  claim if succeeds {
+    every holder, starting in declared.starting {
+      keeps_copies(result[holder], starting, had_by(holder, current))
+    }
+  }
+
   // No value that stands is left referring to a resource that's removed.
   claim if succeeds { values.is_closed(result) }
   claim if fails held { is_still_held(held, declared, current) }

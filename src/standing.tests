@@ -170,3 +170,34 @@ test "a copy's source is deleted last, though the value that held its id was poi
   existing = applied(`x.a { port = 80 } x.b { port = x.a.port  peer ?= x.a.id }`, "")
   expect steps("", existing.replace("peer = @x-1", "peer = 0")) == source_last
 }
+
+// What else a resource that copies x.a.port may declare.
+table Extra      | line: Str {
+  nothing        | ""
+  id             | "peer = x.a.id"
+  id_in_text     | `url = "at ${x.a.id}"`
+  copied_id      | "peer = x.a.own"
+  starting_id    | "peer ?= x.a.id"
+  starting_other | "peer ?= 0"
+  other_copy     | "q = x.a.port"
+  starting_copy  | "q ?= x.a.port"
+}
+
+data Round { extra: Extra, is_pointed_elsewhere: Bool }
+
+test "a copy's source is deleted last after any edits to the other properties" (
+  is_starting: Bool,
+  rounds: [Round; 4],
+) {
+  sign = if is_starting { "?=" } else { "=" }
+  var existing = ""
+  for round in rounds {
+    copier = "x.b \{ port {sign} x.a.port  {round.extra.line} }"
+    existing = applied(`x.a { port = 80  own = x.a.id }` + copier, existing)
+    if round.is_pointed_elsewhere and copier.contains("peer ?=") {
+      existing = existing.replace("peer = @x-1", "peer = 0")
+    }
+
+    expect steps("", existing) == source_last
+  }
+}

@@ -19,6 +19,28 @@ spec fn is_recorded(source: Address, properties: Properties<Address>) -> Bool {
   properties.has(copies_from) and properties[copies_from].mentions(source)
 }
 
+// No copy relies on an id that could go without a plan recording the copy in its place. One that's
+// made with `=` can't rely on a value that's managed elsewhere. A starting value's can't rely on
+// any property, since only its record tells a later plan that it was used.
+spec fn keeps_copies(
+  kept: Properties<Address>,
+  starting: Starting,
+  had: Properties<Address>,
+) -> Bool {
+  every copying in starting.copies {
+    if copying.property != copies_from and kept.has(copying.property) {
+      is_recorded(copying.source, kept)
+        or if starting.names.has(copying.property) {
+          had.has(copying.property) and not is_recorded(copying.source, had)
+        } else {
+          any name, value in kept {
+            not starting.names.has(name) and value.mentions(copying.source)
+          }
+        }
+    }
+  }
+}
+
 // `copies_from` has to list it. Either a copy needs that, or it's there and may stay.
 spec fn is_source(
   source: Address,
