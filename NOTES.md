@@ -6,13 +6,10 @@ The ticket for `?=` doesn't say what happens when a value that stands meets rule
   ways out are to change the value, or to keep a resource that you removed.
 - If it holds the id of a resource that's replaced, it gets the new id, as a declared reference does. So
   if the property is fixed, its own resource is replaced too.
-- With `peer ?= server.a.id` and `port = server.a.port`, pointing `peer` elsewhere leaves nothing to
-  record the copy. The next plan then sets `copies_from`, though the ticket says that a difference causes
-  no step.
 
 ## Rules that must always hold
 1. Nothing is deleted while another resource still refers to it. Copying a property is referring, which
-   `copies_from` records.
+   `copies_from` records. A copy stays on record through edits to other properties.
 2. A resource is replaced only when a fixed property changes, or depends on an id that isn't known yet.
 3. A property that's in any fixed list that was given is never changed in place. A second list is refused.
 4. After a script is applied, the inventory is what was declared, but for the order in `copies_from`.
@@ -41,9 +38,6 @@ The ticket for `?=` doesn't say what happens when a value that stands meets rule
   name too.
 - A `?=` property can't be copied even by its own resource, or by a starting value that isn't used.
 - A `?=` property that was removed elsewhere is lacking, so it gets its starting value again.
-- A starting value that copies a property is recorded in `copies_from` when it's used. That record stays
-  for as long as the declaration has the copy. An unused starting value adds nothing to it.
-- An id isn't taken out of `copies_from` just because a value that stands has come to hold it.
 - If several values that stand refer to resources that are no longer declared, the refusal names one.
 - Adding or removing a fixed property replaces the resource, as changing it does.
 - `80` and `"80"` are different values, and a list's order matters. The order of properties doesn't.
@@ -54,7 +48,7 @@ The ticket for `?=` doesn't say what happens when a value that stands meets rule
 - A copy refers to the resource that it names, and not to one which that copied from in turn.
 - In a cycle, `copies_from` may be put off or unset early, like any property that isn't fixed. The copied
   value itself is there from the create to the delete.
-- A resource counts as changed in place even if only its `copies_from` changes.
+- A step may do nothing but record a copy. Its resource still counts as changed in place.
 - A resource's reference to itself doesn't keep it from being deleted.
 - If several fixed properties force a replacement, the script names one, and shows every old value.
 - The warning about a pasted id finds `server-3` in `server-3.internal`, but not in `server-3-data`.

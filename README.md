@@ -132,11 +132,19 @@ Scripts and the saved inventory write these invisible characters as escapes, as 
 `"postgres-16\u{200b}"`: U+00A0, U+00AD, U+2000 to U+200D, U+202F, U+205F to U+2064, and U+FEFF. You may
 still write them unescaped in any file. Letters that merely look alike aren't pointed out.
 
-A copied value doesn't show where it came from. So if a resource copies from others whose ids it doesn't
-hold, the plan gives it a property such as `copies_from = [@network-1]`, which keeps them from being
-deleted before it. You can't declare that property, or list it as fixed. An inventory that lacks it gets
-it by an update in the next plan, and until then, deletes aren't ordered by those copies. The order of its
-ids doesn't count as a change, though a step that sets it sorts them by their declared names.
+A copied value doesn't show where it came from. So the plan gives a resource that copies from others a
+property such as `copies_from = [@network-1]`, which keeps them from being deleted before it. That lists
+another resource exactly when:
+- a `=` property copies from it, and no `=` property holds its id; or
+- a `?=` property copies from it, and either this plan uses that starting value, or the inventory's
+  `copies_from` lists it already.
+
+An inventory that lacks such a record gets it by an update in the next plan, and until then, deletes aren't
+ordered by that copy. But a starting value's record that's already lost doesn't come back, since nothing
+shows that the value was used.
+
+You can't declare `copies_from`, or list it as fixed. The order of its ids doesn't count as a change, though
+a step that sets it sorts them by their declared names.
 
 **The fixed list** names the properties that can't be changed in place, such as `server.image`.
 It may be a provider's whole manual, so an entry that's *unused* is no mistake in itself. That's one whose
@@ -190,8 +198,9 @@ only while the resource that copied it has its id, in `copies_from` or in anothe
 - If a property is declared with `?=` and the inventory has a value for it, the plan aims for that value.
   For every other property but `copies_from`, it aims for the declared or starting value.
 - If a value that stands refers to a resource that's no longer declared, there's no script.
-- A resource is given the id of each one that it copies from. That's proved for a copy made with `=`, or
-  by a starting value that this plan uses. If an earlier plan used it, the id can be lost (see REVIEWS.md).
+- If a declaration has a `?=`, the plan aims for just the `copies_from` that "The files" describes. So a
+  starting value's copy stays on record whatever the other properties hold, and a copy that's made with `=`
+  never relies on an id in a `?=` property.
 
 Finding a declaration's `?=` properties and its copies is only tested.
 
@@ -248,7 +257,8 @@ a file's format can stop a run, but can't break this rule.
 - Which former names are mistakes, the order of the renames, and which of several a refusal names. That
   renaming in the declarations leaves their values as they were, and that a script of renames leaves
   `last_id` alone.
-- The mistakes in using `?=`, and that a resource with no value that stands is planned just as with `=`.
+- The mistakes in using `?=`, and that a resource with no value that stands is planned just as with `=`,
+  but for `copies_from`.
 - Which characters are written as escapes.
 - The script's summary, comments and warnings, and the log that `apply` prints.
 - That no update is needless or repeated. The rehearsal only compares the end result.

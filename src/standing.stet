@@ -97,7 +97,7 @@ fn properties_of(
 }
 
 // Returns what `copies_from` lists. An unused starting value copies nothing, so it adds no source.
-// But one that's recorded stays, or the plan after a create would have a step to take it out.
+// But one that's recorded stays, since nothing else shows that an earlier plan used it.
 fn sources_of(
   properties: Properties<Address>,
   starting: Starting,
@@ -109,21 +109,18 @@ fn sources_of(
     result.has(source) == is_source(source, properties, starting, had)
   }
 
-  given = properties.filter((name, _) => not (starting.names.has(name) and had.has(name)))
-  linked = Set.of(values.links_in(properties))
-  linked_by_given = Set.of(values.links_in(given))
+  held = Set.of(values.links_in(properties.filter((name, _) => not starting.names.has(name))))
   recorded = Set.of(had.get(copies_from)?.links() else [])
-  prove every name: Text { given.has(name) == is_given(name, properties, starting, had) }
   prove every source: Address { recorded.has(source) == is_recorded(source, had) }
-  prove every source: Address {
-    linked_by_given.has(source) == any name, value in properties {
-      is_given(name, properties, starting, had) and value.mentions(source)
-    }
-  }
+  prove every source: Address { held.has(source) == is_held(source, properties, starting) }
 
   kept = starting.copies.filter(copying => {
-    (given.has(copying.property) and not linked.has(copying.source))
-      or (recorded.has(copying.source) and not linked_by_given.has(copying.source))
+    if starting.names.has(copying.property) {
+      is_used = properties.has(copying.property) and not had.has(copying.property)
+      is_used or recorded.has(copying.source)
+    } else {
+      not held.has(copying.source)
+    }
   })
 
   Set.of(kept.map(copying => copying.source)).keys().sorted()

@@ -5,10 +5,12 @@ import ./planner
 import ./runner
 import ./script
 
+const entries = "x.image x.parent"
+
 // Returns the script, having checked that it applies and leaves nothing more to do.
 fn planned(declared: Str, existing: Str) -> Text {
   wanted = declarations.parse(declared)
-  list = fixed.parse("x.image x.parent")
+  list = fixed.parse(entries)
   text = compiler.compile(wanted, inventory_file.parse(existing), list)
   saved = runner.apply_to_file(script.parse(text), existing, list).contents
   expect compiler.compile(wanted, inventory_file.parse(saved), list).starts_with("# No steps")
@@ -32,11 +34,18 @@ test "the inventory's value stands, whatever it is, even if the property is fixe
     .is_empty()
 }
 
-test "a resource that's new, or lacks the property, is planned just as with =" {
+test "a resource that's new, or lacks the property, is planned as with =, and its copy recorded" {
   start = each("1", "x.a.id", "x.b.id", "x.b.p")
   declared = "x.a \{ {each("size", "image")} ?= {start}  q = {each("2", "x.b.p")} } x.b \{ p = 3 }"
   existing = each("", `x.a @a {}`, `x.a @a { q = 3  copies_from = [@b] } x.b @b { p = 3 }`)
-  plain = planned(declared.replace("?=", "="), existing) catch planner.Impossible(_) {
+  var wanted = declarations.parse(declared.replace("?=", "="))
+  if declared.contains("x.b.p") {
+    (copier, source) = (Address { kind: "x", name: "a" }, Address { kind: "x", name: "b" })
+    wanted.layout[copier][copies_from] = declarations.list_of_ids([source])
+  }
+
+  before = inventory_file.parse(existing)
+  plain = compiler.compile(wanted, before, fixed.parse(entries)) catch planner.Impossible(_) {
     expect planned(declared, existing) fails planner.Impossible(_)
     return
   }
@@ -133,17 +142,21 @@ test "a recorded copy is kept beside others, and through a replacement" {
     == [`create x.c { p = 9 image = 1 copies_from = [@a, @b] }`, "delete x.c @c"]
 }
 
-test "a copy is recorded once the value that stands no longer holds its source's id" {
-  expect copier_steps("peer ?= x.a.id  p = x.a.p", "peer = @a  p = 1").is_empty()
-  expect copier_steps("peer ?= x.a.id  p = x.a.p", "peer = @b  p = 1")
-    == [`update x.c @c { copies_from = [@a] }`]
+test "a copy is recorded whatever a ?= property holds, so an older inventory gets an update" {
+  declared = "peer ?= {each("x.a.id", "x.b.id")}  p = x.a.p"
+  existing = "peer = {each("@a", "@b")}  p = 1"
+  expect copier_steps(declared, existing) == [`update x.c @c { copies_from = [@a] }`]
+  expect copier_steps(declared, "{existing}  copies_from = [@a]").is_empty()
 }
 
-test "a record is dropped for an id that the plan sets, but not for one that stands" {
-  expect copier_steps("peer ?= x.b.id  p = x.a.p", "peer = @a  p = 1  copies_from = [@a]")
-    .is_empty()
-  expect copier_steps("peer ?= x.a.id  p = x.a.p", "p = 1  copies_from = [@a]")
+test "a record is dropped only if both the copy and the id are set with =" {
+  existing = "p = 1  copies_from = [@a]"
+  expect copier_steps("peer = x.a.id  p = x.a.p", existing)
     == [`update x.c @c { peer = @a copies_from = unset }`]
+
+  (peer, copied) = each(("?=", "="), ("=", "?="), ("?=", "?="))
+  expect copier_steps("peer {peer} x.a.id  p {copied} x.a.p", existing)
+    == [`update x.c @c { peer = @a }`]
 }
 
 // Returns the inventory's file after a plan has been applied to it.
@@ -151,7 +164,7 @@ fn applied(declared: Str, existing: Str) -> Text {
   runner.apply_to_file(
     script.parse(planned(declared, existing)),
     existing,
-    fixed.parse(""),
+    fixed.parse(entries),
   ).contents
 }
 

@@ -41,22 +41,27 @@ spec fn keeps_copies(
   }
 }
 
-// `copies_from` has to list it. Either a copy needs that, or it's there and may stay.
+// A `=` property has its id.
+spec fn is_held(source: Address, properties: Properties<Address>, starting: Starting) -> Bool {
+  any name, value in properties {
+    name != copies_from and not starting.names.has(name) and value.mentions(source)
+  }
+}
+
+// `copies_from` has to list it.
 spec fn is_source(
   source: Address,
   properties: Properties<Address>,
   starting: Starting,
   had: Properties<Address>,
 ) -> Bool {
-  if is_recorded(source, had) {
-    (any copying in starting.copies { copying.source == source })
-      and every name, value in properties {
-        not (is_given(name, properties, starting, had) and value.mentions(source))
+  any copying in starting.copies {
+    copying.source == source
+      and if starting.names.has(copying.property) {
+        is_given(copying.property, properties, starting, had) or is_recorded(source, had)
+      } else {
+        not is_held(source, properties, starting)
       }
-  } else {
-    (any copying in starting.copies {
-      copying.source == source and is_given(copying.property, properties, starting, had)
-    }) and every name, value in properties { name == copies_from or not value.mentions(source) }
   }
 }
 
