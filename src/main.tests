@@ -52,6 +52,21 @@ test "a mistake names its file, line and column" with scenarios {
   })
 }
 
+test "0644 isn't planned as 644" with scenarios {
+  declared = """
+    server.web-01 \{
+      spares = 0
+      umask = "022"
+      mode = 0644
+    }
+    """
+
+  with_files(declared, "", fixed_list, () => {
+    expect run_command(plan_site)
+      == failed(1, "site:4:10: a number can't have a leading zero: quote it, or drop the zero")
+  })
+}
+
 test "a fixed list whose lines end in CR isn't taken for one long comment" with scenarios {
   with_example(() => {
     write_file("fixed", fixed_list.replace("\n", "\r"))
