@@ -92,6 +92,51 @@ test "any site can be changed to any other, and then needs no steps" (
   expect script.parse(compiler.compile(declared, after, list)).steps.is_empty()
 }
 
+// Reads a file of any of the three kinds, and writes out what it holds.
+fn rewritten(text: Str) -> Text {
+  if text.starts_with("for") { return script.parse(text).text(_ => script.Remarks {}) }
+  if text.starts_with("last_id") { return inventory_file.text(inventory_file.parse(text)) }
+  declarations.parse(text).layout
+    .map((address, properties) => syntax.properties_text("{address}", properties))
+    .join("")
+}
+
+table Digit | spelling: Str {
+  zero      | "0"
+  seven     | "7"
+}
+
+type Digits = List<Digit> where 2 <= it.size <= 18
+
+test "a number of several digits keeps them all, or is refused where it begins" (digits: Digits) {
+  // Each ~ stands for the number.
+  place = each(
+    `x.a { p = ~ }`,
+    `x.a { p ?= -~ }`,
+    `x.a { p = [1, ~] }`,
+    `last_id ~`,
+    `last_id 1 x.a @a { p = -~ }`,
+    `for inventory f create x.a { p = ~ } end`,
+    `for inventory f update x.a @a { p = [-~] } end`,
+  )
+  number = digits.map(digit => digit.spelling).join("")
+  text = rewritten(place.replace("~", number)) catch mistake {
+    expect digits[0] == :zero and place.replace("-", "").find('~') == mistake.column - 1
+    return
+  }
+
+  expect text.contains(number)
+}
+
+test "0, and the zeros in a text, a name, an id or a fingerprint, are no mistake" {
+  expect rewritten(`x.007 { 01 = [0, -0, "0644"] }`) == "x.007 \{\n  01 = [0, 0, \"0644\"]\n}\n"
+  text = each(
+    "last_id 0\n\nx.007 @007 \{\n  01 = @007\n}\n",
+    "for inventory 007\n\ndelete x.007 @x-007\n\nend\n",
+  )
+  expect rewritten(text) == text
+}
+
 fn property_lines(text: Str) -> List<Text> {
   text.lines().filter_map(line => line.strip_prefix("  "))
 }
