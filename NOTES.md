@@ -41,6 +41,7 @@ The ticket for `?=` doesn't say what happens when a value that stands meets rule
 - If several values that stand refer to resources that are no longer declared, the refusal names one.
 - Adding or removing a fixed property replaces the resource, as changing it does.
 - `80` and `"80"` are different values, and a list's order matters. The order of properties doesn't.
+- A leading zero is a mistake in `last_id` too. `-0` has only one digit, and is read as `0`.
 - The order in `copies_from` isn't a change, so a replacement shows no old value for that alone. An id
   that's repeated there is one. The inventory keeps its order until a step sets the property.
 - A text that's nothing but `${…}` is the value that it names, even if that's a number or a list.

@@ -128,6 +128,9 @@ server.web {
 A value is a text, a whole number, `true`, `false`, or a list of those. A text's escapes are `\n`,
 `\t`, `\"`, `\\`, `\$` and `\u{e9}`. Every resource gets an `id` when it's created.
 
+A number of several digits can't begin with 0, even after a minus sign, in declarations, inventories or
+scripts. Write `"0644"` or `644`.
+
 Scripts and the saved inventory write these invisible characters as escapes, as in
 `"postgres-16\u{200b}"`: U+00A0, U+00AD, U+2000 to U+200D, U+202F, U+205F to U+2064, and U+FEFF. You may
 still write them unescaped in any file. Letters that merely look alike aren't pointed out.

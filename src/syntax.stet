@@ -78,7 +78,13 @@ pub fn read_id(edit input: Scanner, expected: Str = "an id, as in @server-1") ->
 
 pub fn read_number(edit input: Scanner) -> Int {
   start = next_offset(edit input)
-  input.eat_while(path_bytes).to_int()
+  word = input.eat_while(path_bytes)
+  digits = word.trim_prefix("-")
+  if digits.size > 1 and digits[0] == '0' and digits.bytes.all(byte => byte.is_digit()) {
+    fail input.error_at(start, "a number can't have a leading zero: quote it, or drop the zero")
+  }
+
+  word.to_int()
     else fail input.error_at(start, "expected a 64-bit whole number (text goes in quotes)")
 }
 

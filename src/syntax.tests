@@ -30,7 +30,7 @@ test "each kind of value is printed as it was written" {
 }
 
 test "spellings of the same value are equal" {
-  expect parse(`{ a = "${ @n }" b = "\u{41}\$" c = [1,] }`) == parse(`{c=[01] b="A$" a=@n}`)
+  expect parse(`{ a = "${ @n }" b = "\u{41}\$" c = [1,] }`) == parse(`{c=[1] b="A$" a=@n}`)
   expect parse("\u{feff}\{ # note\r\n a = 1\r\n}") == parse(`{ a = 1 }`)
   expect parse(`{ a = "@n" }`) != parse(`{ a = @n }`)
 }
@@ -56,8 +56,10 @@ test "a mistake is reported where it is" {
   expect mistake(`{ a = [[1]] }`) == "1:8: a list can't hold another list"
   expect mistake(`{ a = [1 2] }`) == "1:10: expected a comma or the ] that ends the list"
   expect mistake(`{ a = 1`) == "1:8: expected a property's name or the } that ends the block"
-  expect mistake("\{ a = {each("1.5", "10GB", "9223372036854775808")} }")
+  expect mistake("\{ a = {each("1.5", "0.5", "0x1f", "10GB", "9223372036854775808")} }")
     == "1:7: expected a 64-bit whole number (text goes in quotes)"
+  expect mistake("\{ a = {each("01", "-00", "09223372036854775808")} }")
+    == "1:7: a number can't have a leading zero: quote it, or drop the zero"
   expect mistake(each(`{ a = "\q" }`, `{ a = "\u{d800}" }`))
     == `1:9: expected n, t, ", \, $ or u{hex} after the backslash`
 }
