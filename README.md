@@ -108,6 +108,9 @@ value again, and dropping the line removes the property.
 - The warning about a pasted id goes by the value that stands.
 - `?=` is a mistake in an inventory or a script, though an edited script may still set the property.
 
+Other writers, such as an autoscaler, have to pause while `apply` runs. A write to the inventory in the
+instant that `apply` saves can be lost, and `apply` still exits with 0.
+
 ## The files
 
 In all of them, `#` begins a comment, and lines end in LF or CR LF. So that a file reads as it looks,
