@@ -1,11 +1,9 @@
 # Notes
 
 ## Open questions
-The ticket for `?=` doesn't say what happens when a value that stands meets rule 1. Is this what you want?
-- If it holds the id of a resource that's no longer declared, the plan is refused with exit 1. The other
-  ways out are to change the value, or to keep a resource that you removed.
-- If it holds the id of a resource that's replaced, it gets the new id, as a declared reference does. So
-  if the property is fixed, its own resource is replaced too.
+- `port = server.a.port` needs no record beside `peer = server.a.id`. If that `port` is later changed to
+  `?=`, it still gets none, since its starting value isn't used. So once `peer` is taken out, server.a may be
+  deleted first. That follows the rule for `copies_from` as you gave it. Should such a copy get a record?
 
 ## Rules that must always hold
 1. Nothing is deleted while another resource still refers to it. Copying a property is referring, which
@@ -38,6 +36,8 @@ The ticket for `?=` doesn't say what happens when a value that stands meets rule
   name too.
 - A `?=` property can't be copied even by its own resource, or by a starting value that isn't used.
 - A `?=` property that was removed elsewhere is lacking, so it gets its starting value again.
+- A value that stands blocks the removal of a resource whose id it holds. It follows a replacement, even if
+  that replaces its holder.
 - If several values that stand refer to resources that are no longer declared, the refusal names one.
 - Adding or removing a fixed property replaces the resource, as changing it does.
 - `80` and `"80"` are different values, and a list's order matters. The order of properties doesn't.
@@ -60,7 +60,7 @@ The ticket for `?=` doesn't say what happens when a value that stands meets rule
 - Each misspelled pair gets one line. These follow the warnings about pasted ids, sorted by the changed
   `kind.property` and then by the entry, in byte order.
 - A new id is the kind and a number above 0, the inventory's `last_id` and the number that ends any
-  id in it, so none is given out twice.
+  id in it, so none is given out twice. That number counts only after a hyphen, so `@vm7` doesn't.
 - A missing inventory is an error and not an empty one, so a mistyped path can't recreate everything.
 - A script has to finish with `end`, so one that was cut short is refused.
 - Comments, spacing and order in the inventory's file don't make a script stale. A script with no

@@ -147,7 +147,7 @@ another resource exactly when:
 
 An inventory that lacks such a record gets it by an update in the next plan, and until then, deletes aren't
 ordered by that copy. But a starting value's record that's already lost doesn't come back, since nothing
-shows that the value was used.
+shows that the value was used. Nor does a copy without a record get one by going from `=` to `?=`.
 
 You can't declare `copies_from`, or list it as fixed. The order of its ids doesn't count as a change, though
 a step that sets it sorts them by their declared names.

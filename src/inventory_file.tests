@@ -34,6 +34,7 @@ test "an inventory's layout is that of the declarations which would build it" {
 test "new ids start after those in a file that was written by hand" {
   expect parse("server.a @server-41 \{} server.b @i-900f \{}").last_number == 41
   expect parse("server.a @server-41 \{} server.b @i-900 \{}").last_number == 900
+  expect parse("server.a {each("@vm7", "@42", "@x_9")} \{}").last_number == 0
 }
 
 test "the check before a save notices a text that's unreadable, or reads as another inventory" {
