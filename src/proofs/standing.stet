@@ -171,6 +171,7 @@ proof fn properties_stay(
     if values.links_to(again, target) { values.links_to(wanted, target) }
   }
 
+  // The values that stand now are those that were aimed for, which leaves only the records.
   prove every name: Text { name == copies_from or again.get(name) == wanted.get(name) }
   prove every source: Address { is_recorded(source, after) == is_recorded(source, wanted) }
 
