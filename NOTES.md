@@ -1,10 +1,5 @@
 # Notes
 
-## Open questions
-- `port = server.a.port` needs no record beside `peer = server.a.id`. If that `port` is later changed to
-  `?=`, it still gets none, since its starting value isn't used. So once `peer` is taken out, server.a may be
-  deleted first. That follows the rule for `copies_from` as you gave it. Should such a copy get a record?
-
 ## Rules that must always hold
 1. Nothing is deleted while another resource still refers to it. Copying a property is referring, which
    `copies_from` records. A copy stays on record through edits to other properties.
