@@ -694,8 +694,11 @@ test "an inventory can't have a starting value" with scenarios {
 }
 
 test "a plan is refused if a value that stands refers to a resource that's removed" with scenarios {
-  declared = `server.blue {}  dns.www { target ?= server.blue.id }`
-  inventory = `server.blue @blue {}  server.green @green {}  dns.www @www { target = @green }`
+  (blue, inventory) = each(
+    ("", `server.blue @blue {}  server.green @green {}  dns.www @www { target = @green }`),
+    (`image = "v1"`, pointed_at_green),
+  )
+  declared = "server.blue \{ {blue} }  dns.www \{ target ?= server.blue.id }"
   with_files(declared, inventory, fixed_list, () => {
     expect run_command(plan_site) == failed(
       1,
@@ -874,5 +877,217 @@ test "two commands at once act as if one ran after the other" with scenarios {
     write_file("teardown", run_command("plan nothing -i inventory -f fixed").stdout)
     other = each(apply_steps, plan_site, "apply teardown -i inventory -f fixed")
     check_concurrent(other, apply_steps, reads: [plan_site])
+  })
+}
+
+const chain = """
+  last_id 4
+  dns.www @dns-4 \{ target = @server-3 }
+  network.main @network-1 \{ cidr = "10.0.0.0/16" }
+  server.web @server-3 \{ subnet = @subnet-2 }
+  subnet.apps @subnet-2 \{ network = @network-1 }
+  """
+
+test "one replacement forces others, as far as a property that can be updated" with scenarios {
+  declared = """
+    dns.www \{ target = server.web.id }
+    server.web \{ subnet = subnet.apps.id }
+    subnet.apps \{ network = network.main.id }
+    network.main \{ cidr = "10.1.0.0/16" }
+    """
+  steps = """
+    # 0 to add, 1 to change in place, 3 to replace and 0 to remove, in 7 steps.
+    for inventory 4c058bf5c95b9700e8ada6a050123b48
+
+    # Replace network.main: cidr is fixed, and changes.
+    create network.main \{
+      cidr = "10.1.0.0/16"  # was "10.0.0.0/16"
+    }
+
+    # Replace subnet.apps: network is fixed, and needs the id of the new network.main.
+    create subnet.apps \{
+      network = <network.main.id>  # was @network-1
+    }
+
+    # Replace server.web: subnet is fixed, and needs the id of the new subnet.apps.
+    create server.web \{
+      subnet = <subnet.apps.id>  # was @subnet-2
+    }
+
+    # Change dns.www in place.
+    update dns.www @dns-4 \{
+      target = <server.web.id>  # was @server-3
+    }
+
+    # Delete the old server.web, which has been replaced.
+    delete server.web @server-3
+
+    # Delete the old subnet.apps, which has been replaced.
+    delete subnet.apps @subnet-2
+
+    # Delete the old network.main, which has been replaced.
+    delete network.main @network-1
+
+    end
+    """
+
+  with_files(declared, chain, fixed_list, () => { expect run_command(plan_site) == printed(steps) })
+}
+
+const gate_and_subnet = """
+  server.gate \{ subnet = subnet.new.id }
+  subnet.new \{ gateway = server.gate.id }
+  """
+
+test "one script can build a cycle and take another down" with scenarios {
+  inventory = """
+    last_id 2
+    server.nat @server-2 \{ subnet = @subnet-1 }
+    subnet.old @subnet-1 \{ gateway = @server-2 }
+    """
+  steps = """
+    # 2 to add, 0 to change in place, 0 to replace and 2 to remove, in 6 steps.
+    for inventory aae53c0acd5519866acf41e0797ad6eb
+
+    # Add subnet.new. A cycle puts off setting gateway.
+    create subnet.new \{}
+
+    # Add server.gate.
+    create server.gate \{
+      subnet = <subnet.new.id>
+    }
+
+    # Finish subnet.new, now that the ids that it needs exist.
+    update subnet.new <subnet.new.id> \{
+      gateway = <server.gate.id>
+    }
+
+    # Detach subnet.old, to break a cycle among the resources that are to be deleted.
+    update subnet.old @subnet-1 \{
+      gateway = unset
+    }
+
+    # Remove server.nat, which is no longer declared.
+    delete server.nat @server-2
+
+    # Remove subnet.old, which is no longer declared.
+    delete subnet.old @subnet-1
+
+    end
+    """
+
+  with_files(gate_and_subnet, inventory, fixed_list, () => {
+    expect run_command(plan_site) == printed(steps)
+  })
+}
+
+test "a cycle can't be built once all of its properties are fixed" with scenarios {
+  with_files(gate_and_subnet, "", concat([fixed_list, "subnet.gateway"]), () => {
+    expect run_command(plan_site) == failed(
+      1,
+      "none of these can be created first, since each holds the next one's id in a fixed property: "
+        + "server.gate -> subnet.new -> server.gate",
+    )
+  })
+}
+
+test "a script is refused once any value in the inventory has changed" with scenarios {
+  steps = "for inventory 4c058bf5c95b9700e8ada6a050123b48  delete dns.www @dns-4  end"
+  with_files("", chain.replace("10.0.", "10.9."), fixed_list, () => {
+    expect run_command("apply - -i inventory -f fixed", input: steps) == failed(
+      1,
+      "nothing was applied: the inventory isn't the one that this script was planned for, so plan again",
+    )
+  })
+}
+
+test "a script can't delete a resource from the middle of a chain" with scenarios {
+  steps = """
+    for inventory 4c058bf5c95b9700e8ada6a050123b48
+    delete dns.www @dns-4
+    delete subnet.apps @subnet-2
+    end
+    """
+
+  with_files("", chain, fixed_list, () => {
+    expect run_command("apply - -i inventory -f fixed", input: steps) == failed(
+      1,
+      "nothing was applied: step 2, delete subnet.apps @subnet-2: "
+        + "server.web @server-3 still refers to it",
+    )
+    expect read_file("inventory") == chain
+  })
+}
+
+test "both commands say so if the inventory has run out of ids" with scenarios {
+  message = "the inventory's last_id is too large to make another id"
+  with_files("", "last_id {Int.max_value()}", fixed_list, () => {
+    steps = run_command(plan_site).stdout.replace("\nend\n", `create x.a {} end`)
+    expect run_command("apply - -i inventory -f fixed", input: steps)
+      == failed(1, "nothing was applied: {message}")
+
+    write_file("site", `x.a {}`)
+    expect run_command(plan_site) == failed(1, message)
+  })
+}
+
+const pointed_at_green = """
+  last_id 3
+  dns.www @dns-3 \{ target = @server-2 }
+  server.blue @server-1 \{ image = "v1" }
+  server.green @server-2 \{ image = "v1" }
+  """
+
+test "a value that stands follows the replacement of the resource that it refers to"
+    with scenarios {
+  declared = """
+    server.blue \{ image = "v1" }
+    server.green \{ image = "v2" }
+    dns.www \{ target ?= server.blue.id }
+    """
+  steps = """
+    # 0 to add, 1 to change in place, 1 to replace and 0 to remove, in 3 steps.
+    for inventory 1cd5f38f49df9d07c0634a6525d7c512
+
+    # Replace server.green: image is fixed, and changes.
+    create server.green \{
+      image = "v2"  # was "v1"
+    }
+
+    # Change dns.www in place.
+    update dns.www @dns-3 \{
+      target = <server.green.id>  # was @server-2
+    }
+
+    # Delete the old server.green, which has been replaced.
+    delete server.green @server-2
+
+    end
+    """
+
+  with_files(declared, pointed_at_green, fixed_list, () => {
+    expect run_command(plan_site) == printed(steps)
+  })
+}
+
+test "a copy with no record doesn't get one by going from = to ?=" with scenarios {
+  declared = """
+    server.a \{ port = 80 }
+    server.b \{ port ?= server.a.port  peer = server.a.id }
+    """
+  inventory = """
+    last_id 2
+    server.a @server-1 \{ port = 80 }
+    server.b @server-2 \{ peer = @server-1  port = 80 }
+    """
+  steps = """
+    # No steps: the inventory is as declared.
+    for inventory 280e71a3339bb7f5380ecbfe56a34772
+
+    end
+    """
+
+  with_files(declared, inventory, fixed_list, () => {
+    expect run_command(plan_site) == printed(steps)
   })
 }
