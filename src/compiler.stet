@@ -210,7 +210,7 @@ pub proof fn planning_again_gives_no_steps(
   fixed: Fixed,
 ) {
   require declared.is_closed(), identical(later.layout, declared.layout)
-  require identical(later.starting, declared.starting)
+  require identical(later.origins, declared.origins)
   claim if inventory_file.parse(contents) returns before
       and compile(declared, before, fixed) returns text
       and script.parse(text) returns printed
@@ -232,7 +232,7 @@ pub proof fn planning_again_gives_no_steps(
 
 // Neither the former names nor the order in the inventory's file matter.
 proof fn stays_reached(declared: Declarations, later: Declarations, a: Resources, b: Resources) {
-  require identical(later.layout, declared.layout), identical(later.starting, declared.starting)
+  require identical(later.layout, declared.layout), identical(later.origins, declared.origins)
   require is_reached(declared, a), b == a
   claim is_reached(later, b)
 

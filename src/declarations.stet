@@ -32,21 +32,28 @@ type Starts = Map<Address, Set<Text>>
 // A property that copies one of another resource's.
 pub data Copying { property: Text, source: Address }
 
-// A declaration's `?=` properties, and all of its copies. Its `copies_from` depends on which of the
-// starting values are used.
-pub data Starting { names: Set<Text>, copies: List<Copying> }
+// Where a declaration's values come from, which the values themselves don't show.
+pub data Origins {
+  starting: Set<Text>,    // The properties that are set with `?=`.
+  copies: List<Copying>,  // All of its copies, whether they're made with `=` or `?=`.
+}
 
-// Apart from cycles, the layout has each resource after those that it names. A `?=` property has
-// its starting value there.
+// `had` is the resource's properties in the inventory.
+pub spec fn Origins.stands(self, name: Text, had: Properties<Address>) -> Bool {
+  @starting.has(name) and had.has(name)
+}
+
+// Apart from cycles, the layout has each resource after those that it names. It has just the
+// properties that were written, and a `?=` property has its starting value there.
 pub data Declarations {
   layout: Layout,
   former_names: FormerNames = Map(),
-  starting: Map<Address, Starting> = Map(),
+  origins: Map<Address, Origins> = Map(),  // For each declaration that has a `?=` or a copy.
 }
 
-// The layout has every resource that's linked to, or that has a starting value.
+// The layout has every resource that's linked to, or that has origins.
 pub spec fn Declarations.is_closed(self) -> Bool {
-  values.is_closed(@layout) and every address, _ in @starting { @layout.has(address) }
+  values.is_closed(@layout) and every address, _ in @origins { @layout.has(address) }
 }
 
 pub fn parse(text: Str) -> Declarations {
@@ -55,35 +62,64 @@ pub fn parse(text: Str) -> Declarations {
   var source = syntax.start(text)
   (declared, former_names, starts) = read_declarations(edit source)
   resolved = resolve_all(declared, starts, source)
-
-  // This isn't needed, but it spares the prover a long search.
-  prove every holder: Address, target: Address {
-    if declared.has(holder) and is_named(declared[holder], target) { declared.has(target) }
-  }
-
   layout = layout_of(declared, resolved)
-  Declarations { layout, former_names, starting: starting_of(declared, starts) }
+  Declarations { layout, former_names, origins: origins_of(declared, starts) }
 }
 
-fn starting_of(declared: Declared, starts: Starts) -> Map<Address, Starting> {
+fn origins_of(declared: Declared, starts: Starts) -> Map<Address, Origins> {
   claim every address, _ in result { declared.has(address) }
 
-  var starting = Map<Address, Starting>()
-  for address, names in starts {
-    starting[address] = Starting { names, copies: copies_in(address, declared[address]) }
+  // No copy is missed, which would let its source be deleted first.
+  claim every holder, written in declared { lists_copies(result, holder, written) }
+
+  var origins = Map<Address, Origins>()
+  for address, written in declared {
+    invariant every holder, _ in origins { declared.has(holder) and not _rest.has(holder) }
+    invariant every holder, done in declared {
+      _rest.has(holder) or lists_copies(origins, holder, done)
+    }
+
+    copies = copies_in(address, written)
+    if copies.is_empty() and not starts.has(address) { continue }
+    origins[address] = Origins { starting: starts.get(address) else Set(), copies }
   }
 
-  starting
+  origins
+}
+
+spec fn lists_copies(
+  origins: Map<Address, Origins>,
+  holder: Address,
+  written: Properties<Reference>,
+) -> Bool {
+  every copying: Copying {
+    has_copy(holder, written, copying)
+      == (origins.has(holder) and origins[holder].copies.has(copying))
+  }
+}
+
+spec fn has_copy(holder: Address, written: Properties<Reference>, copying: Copying) -> Bool {
+  copying.source != holder and written.has(copying.property) and any reference: Reference {
+    written[copying.property].mentions(reference)
+      and reference.target.address == copying.source
+      and reference.target.property != "id"
+  }
 }
 
 fn copies_in(address: Address, written: Properties<Reference>) -> List<Copying> {
+  claim every copying: Copying { result.has(copying) == has_copy(address, written, copying) }
+
   var copies = List<Copying>()
   for property, value in written {
-    for reference in value.links() {
-      if reference.target.address != address and reference.target.property != "id" {
-        copies.push(Copying { property, source: reference.target.address })
-      }
+    invariant every copying: Copying {
+      copies.has(copying)
+        == (not _rest.has(copying.property) and has_copy(address, written, copying))
     }
+
+    copies.append(value.links().filter_map(reference => {
+      is_copy = reference.target.address != address and reference.target.property != "id"
+      if is_copy { Copying { property, source: reference.target.address } } else { none }
+    }))
   }
 
   copies
@@ -100,6 +136,7 @@ spec fn is_linked(resolved: Resolved, address: Address) -> Bool {
 }
 
 fn resolve_all(declared: Declared, starts: Starts, source: Scanner) -> Resolved {
+  claim if succeeds { keeps_every_id(declared, result) }
   claim if succeeds {
     every address: Address {
       if is_linked(result, address) { declared.has(address) }
@@ -115,26 +152,27 @@ fn resolve_all(declared: Declared, starts: Starts, source: Scanner) -> Resolved 
 }
 
 fn layout_of(declared: Declared, resolved: Resolved) -> Layout {
+  proved require keeps_every_id(declared, resolved)
+
   // No resource is lost, which would have it deleted.
   claim every address: Address { result.has(address) == declared.has(address) }
-  claim links_are_from(result, declared, resolved)
+  claim links_are_from(result, resolved)
 
   // No property is lost or made up, either of which could have its resource replaced.
   claim every holder, properties in declared {
     keeps_properties(holder, properties, result[holder], resolved)
   }
 
-  // No reference is lost, which would let its target be deleted first.
+  // No id is lost, which would let its resource be deleted first.
   claim every holder, properties in declared {
-    keeps_references(holder, properties, result[holder])
+    every property, value in properties { keeps_ids(value, result[holder][property]) }
   }
 
   var layout = Layout()
   order = reading_order(declared)
   for at, address in order {
     invariant every done: Address { layout.has(done) == order[..at].has(done) }
-    invariant links_are_from(layout, declared, resolved)
-    invariant every holder, kept in layout { keeps_references(holder, declared[holder], kept) }
+    invariant links_are_from(layout, resolved)
     invariant every holder, kept in layout {
       keeps_properties(holder, declared[holder], kept, resolved)
     }
@@ -150,11 +188,9 @@ fn properties_of(
   written: Properties<Reference>,
   resolved: Resolved,
 ) -> Properties<Address> {
-  require not written.has(copies_from)
   claim keeps_properties(address, written, result, resolved)
-  claim keeps_references(address, written, result)
   claim every target: Address {
-    if links_to(result, target) { is_linked(resolved, target) or is_named(written, target) }
+    if links_to(result, target) { is_linked(resolved, target) }
   }
 
   var properties = Properties<Address>()
@@ -167,36 +203,10 @@ fn properties_of(
     properties[property] = resolved[Slot { address, property }]
   }
 
-  sources = unlinked_sources(address, written, properties)
-  if not sources.is_empty() { properties[copies_from] = list_of_ids(sources) }
   properties
 }
 
-// Returns the other resources that a declaration names, but whose ids aren't in its values. They're
-// sorted, so that the order of the properties doesn't matter.
-fn unlinked_sources(
-  address: Address,
-  written: Properties<Reference>,
-  properties: Properties<Address>,
-) -> List<Address> {
-  claim every target: Address {
-    result.has(target)
-      == (target != address and is_named(written, target) and not links_to(properties, target))
-  }
-
-  named = Set.of(values.links_in(written).map(reference => reference.target.address))
-  linked = Set.of(values.links_in(properties))
-  named.keys().filter(target => target != address and not linked.has(target)).sorted()
-}
-
-pub fn list_of_ids(addresses: [Address]) -> Value<Address> {
-  claim every target: Address { result.mentions(target) == addresses.has(target) }
-
-  :list(addresses.map(address => Item.string([:link(address)])))
-}
-
-// Apart from `copies_from`, the holder has just the properties that were written, each with its own
-// value.
+// The holder has just the properties that were written, each with its own value.
 spec fn keeps_properties(
   holder: Address,
   written: Properties<Reference>,
@@ -207,33 +217,31 @@ spec fn keeps_properties(
     if written.has(property) {
       kept.has(property) and resolved.get(Slot { address: holder, property }) == kept[property]
     } else {
-      property == copies_from or not kept.has(property)
+      not kept.has(property)
     }
   }
 }
 
-// The holder has the id of every other resource that its declaration names.
-spec fn keeps_references(
-  holder: Address,
-  written: Properties<Reference>,
-  kept: Properties<Address>,
-) -> Bool {
-  every target: Address {
-    if target != holder and is_named(written, target) { links_to(kept, target) }
+// It has each id that's written in the value.
+spec fn keeps_ids(written: Value<Reference>, kept: Value<Address>) -> Bool {
+  every reference: Reference {
+    if written.mentions(reference) and reference.target.property == "id" {
+      kept.mentions(reference.target.address)
+    }
   }
 }
 
-spec fn is_named(written: Properties<Reference>, target: Address) -> Bool {
-  any reference: Reference {
-    links_to(written, reference) and reference.target.address == target
+spec fn keeps_every_id(declared: Declared, resolved: Resolved) -> Bool {
+  every slot, kept in resolved {
+    declared.has(slot.address)
+      and declared[slot.address].has(slot.property)
+      and keeps_ids(declared[slot.address][slot.property], kept)
   }
 }
 
-spec fn links_are_from(layout: Layout, declared: Declared, resolved: Resolved) -> Bool {
+spec fn links_are_from(layout: Layout, resolved: Resolved) -> Bool {
   every holder: Address, name: Text, target: Address {
-    if values.holds(layout, holder, name, target) {
-      is_linked(resolved, target) or is_named(declared[holder], target)
-    }
+    if values.holds(layout, holder, name, target) { is_linked(resolved, target) }
   }
 }
 
@@ -383,6 +391,7 @@ spec fn may_link(resolved: Resolved, address: Address, names: fn(Reference) -> B
 }
 
 fn resolve(value: Value<Reference>, resolved: Resolved, source: Scanner) -> Value<Address> {
+  claim if succeeds { keeps_ids(value, result) }
   claim if succeeds {
     every address: Address {
       if result.mentions(address) {
@@ -409,6 +418,14 @@ fn resolve_item(item: Item<Reference>, resolved: Resolved, source: Scanner) -> V
     }
   }
 
+  claim if succeeds {
+    every reference: Reference {
+      if item.mentions(reference) and reference.target.property == "id" {
+        result.mentions(reference.target.address)
+      }
+    }
+  }
+
   match item {
     :number(number) => :one(:number(number))
     :flag(flag) => :one(:flag(flag))
@@ -426,6 +443,14 @@ fn interpolate(
     every address: Address {
       if has_link(result, address) {
         may_link(resolved, address, reference => has_link(pieces, reference))
+      }
+    }
+  }
+
+  claim if succeeds {
+    every reference: Reference {
+      if has_link(pieces, reference) and reference.target.property == "id" {
+        has_link(result, reference.target.address)
       }
     }
   }

@@ -9,13 +9,6 @@ fn resolved_value(value: Str) -> Text {
   syntax.value_text(layout[Address { kind: "x", name: "a" }]["value"])
 }
 
-// Returns a line for each resource.
-fn resolved_properties(text: Str) -> List<Text> {
-  parse(text).layout.map((_, properties) => {
-    properties.map((name, value) => "{name}={syntax.value_text(value)}").join(" ")
-  })
-}
-
 fn mistake(text: Str) -> Text {
   _ = parse(text) catch e { return "{e.line}:{e.column}: {e.message}" }
   "no mistake"
@@ -34,18 +27,6 @@ test "an id stays a link, however it's reached" {
   expect resolved_value("x.b.peer") == "x.c"
   expect resolved_value(`"${x.c.empty}${x.b.peer}"`) == "x.c"
   expect resolved_value(`"<${x.c.url}>"`) == `"<http://${x.c}/>"`
-}
-
-test "resources may copy from each other if no property depends on itself" {
-  expect resolved_properties(`x.a { p = 1  q = x.b.p } x.b { p = 2  q = x.a.p }`)
-    == ["p=1 q=2 copies_from=[x.b]", "p=2 q=1 copies_from=[x.a]"]
-}
-
-test "each source of a copy is recorded once, unless its id is held or it's the resource itself" {
-  sources = `x.d { p = 4 } x.c { p = 3 } x.b { p = 2 }`
-  holder = `x.a { p = [x.d.p, x.c.p, x.b.p, x.d.p]  q = x.c.id  r = x.a.q }`
-  expect resolved_properties(sources + holder)[3]
-    == "p=[4, 3, 2, 4] q=x.c r=x.c copies_from=[x.b, x.d]"
 }
 
 test "a resource comes after one that it copies from" {
@@ -78,7 +59,8 @@ fn former_names_in(text: Str) -> List<Text> {
 test "former names are listed with commas, and don't change what's declared" {
   text = "x.a was x.b,x.c , # or\n x.d \{ p = x.b.p } x.b \{ p = 1 } was.was was was.a\{}"
   expect former_names_in(text) == ["x.a: x.b x.c x.d", "was.was: was.a"]
-  expect parse(text).layout == parse(`x.a { p = x.b.p } x.b { p = 1 } was.was {}`).layout
+  plain = parse(`x.a { p = x.b.p } x.b { p = 1 } was.was {}`)
+  expect parse(text).layout == plain.layout and parse(text).origins == plain.origins
 }
 
 test "a mistake in a former name is reported where that name is" {
@@ -100,9 +82,12 @@ test "a former name can't be declared again with a `was`, before it's listed or 
 test "a starting value is any value that = takes" {
   value = each("-1", "true", `"?="`, "x.b.id", "x.b.p", `"${x.a.q}-${x.b.id}"`, "[x.b.p, 2]")
   text = "x.a \{ p{each("?=", " ?= ", " # or\n?=\n")}{value}  q = 1 } x.b \{ p = [1] }"
-  expect parse(text).starting.map((address, its) => "{address}: {its.names.keys().join(" ")}")
+  expect parse(text).origins.map((address, its) => "{address}: {its.starting.keys().join(" ")}")
     == ["x.a: p"]
-  expect parse(text).layout == parse("x.a \{ p = {value}  q = 1 } x.b \{ p = [1] }").layout
+  plain = parse("x.a \{ p = {value}  q = 1 } x.b \{ p = [1] }")
+  expect parse(text).layout == plain.layout
+  expect parse(text).origins.values().flat_map(its => its.copies)
+    == plain.origins.values().flat_map(its => its.copies)
 }
 
 test "a property with a starting value can't be copied, however it's reached" {

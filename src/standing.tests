@@ -38,10 +38,10 @@ test "a resource that's new, or lacks the property, is planned as with =, and it
   start = each("1", "x.a.id", "x.b.id", "x.b.p")
   declared = "x.a \{ {each("size", "image")} ?= {start}  q = {each("2", "x.b.p")} } x.b \{ p = 3 }"
   existing = each("", `x.a @a {}`, `x.a @a { q = 3  copies_from = [@b] } x.b @b { p = 3 }`)
-  var wanted = declarations.parse(declared.replace("?=", "="))
+  var wanted = Declarations { layout: declarations.parse(declared.replace("?=", "=")).layout }
   if declared.contains("x.b.p") {
     (copier, source) = (Address { kind: "x", name: "a" }, Address { kind: "x", name: "b" })
-    wanted.layout[copier][copies_from] = declarations.list_of_ids([source])
+    wanted.layout[copier][copies_from] = :list([:string([:link(source)])])
   }
 
   before = inventory_file.parse(existing)

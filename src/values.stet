@@ -32,8 +32,7 @@ pub type Properties<L> = Map<Text, Value<L>>
 pub type Layout = Map<Address, Properties<Address>>
 
 // A copied value doesn't show where it came from. So this property lists the ids of the resources
-// that one copies from, and keeps those from being deleted first. A copy that's made with `=` is
-// left out if a `=` property holds that id already.
+// that one copies from, and keeps those from being deleted first. copies.stet has the rule.
 pub const copies_from = "copies_from"
 
 // The two are the same value for this property. `copies_from` is sorted by names, which may change,
