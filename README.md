@@ -200,7 +200,7 @@ only while the resource that copied it has its id, in `copies_from` or in anothe
   no other plan.
 - If the inventory is as declared once those renames are made, the script has only renames.
 
-**Proved of the values that stand,** in the renamed inventory (src/standing.stet)
+**Proved of the values that stand,** in the renamed inventory (src/goal.stet and src/copies.stet)
 - If a property is declared with `?=` and the inventory has a value for it, the plan aims for that value.
   For every other property but `copies_from`, it aims for the declared or starting value.
 - If a value that stands refers to a resource that's no longer declared, there's no script.

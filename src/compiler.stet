@@ -8,14 +8,14 @@ import ./renames { Rename }
 import ./review
 import ./runner
 import ./script { Script }
-import ./standing
+import ./goal
 import ./values { Address, Layout, is_as_declared }
 
 // The resources are as declared, with the values that stand in this inventory or an earlier one.
 pub spec fn is_reached(declared: Declarations, resources: Resources) -> Bool {
   opaque
   any wanted: Layout, current: Layout {
-    standing.is_settled(wanted, declared, current)
+    goal.is_goal(wanted, declared, current)
       and values.is_closed(wanted)
       and are_as_declared(wanted, resources)
   }
@@ -37,7 +37,7 @@ pub fn compile(take declared: Declarations, inventory: Inventory, fixed: Fixed) 
   // It's accepted, and leads to what was declared, with the values that stand.
   claim if succeeds {
     spec renamed = renames.applied(inventory, renames.find(declared, inventory.ids()))
-    standing.layout(declared, renamed.layout()) returns wanted
+    goal.layout(declared, renamed.layout()) returns wanted
       and script.parse(result) returns printed
       and runner.apply(printed, inventory, fixed) returns outcome
       and are_as_declared(wanted, outcome.inventory.resources)
@@ -56,7 +56,7 @@ pub fn compile(take declared: Declarations, inventory: Inventory, fixed: Fixed) 
 
   // It has only the renames if nothing but names differs.
   claim if renames.find(declared, inventory.ids()) returns found
-      and standing.layout(declared, renames.applied(inventory, found).layout()) returns wanted
+      and goal.layout(declared, renames.applied(inventory, found).layout()) returns wanted
       and are_as_declared(wanted, renames.applied(inventory, found).resources) {
     succeeds and script.parse(result).only_renames()
   }
@@ -103,7 +103,7 @@ fn plan_for(
 ) -> (Layout, List<Planned>) {
   proved require declared.is_closed(), has_unique_addresses(inventory.resources)
   claim if succeeds {
-    standing.layout(declared, inventory.layout()) returns wanted
+    goal.layout(declared, inventory.layout()) returns wanted
       and identical(result.0, wanted)
       and planner.plan(wanted, inventory.layout(), inventory.ids(), fixed) returns rest
       and identical(result.1, rename_steps(found) + rest)
@@ -115,7 +115,7 @@ fn plan_for(
     }
   }
 
-  claim if standing.layout(declared, inventory.layout()) returns wanted
+  claim if goal.layout(declared, inventory.layout()) returns wanted
       and are_as_declared(wanted, inventory.resources) {
     succeeds
       and result.1.size == found.size
@@ -131,16 +131,16 @@ fn plan_for(
 
   current = inventory.layout()
   prove every reached: Layout, before: Layout {
-    if standing.is_settled(reached, declared, before)
+    if goal.is_goal(reached, declared, before)
         and values.is_closed(reached)
         and are_as_declared(reached, inventory.resources) {
-      standing.asks_nothing(declared, current)
+      goal.asks_nothing(declared, current)
     }
   } by {
-    standing.stays_settled(declared, before, reached, current)
+    goal.goal_stays(declared, before, reached, current)
   }
 
-  wanted = standing.layout(declared, current)
+  wanted = goal.layout(declared, current)
   proof layout_decides(wanted, current, inventory.resources)
   plan = rename_steps(found) + planner.plan(wanted, current, inventory.ids(), fixed)
   renames.check_replacements(found, wanted, plan)
@@ -237,8 +237,8 @@ proof fn stays_reached(declared: Declarations, later: Declarations, a: Resources
   claim is_reached(later, b)
 
   prove every wanted: Layout, current: Layout {
-    if standing.is_settled(wanted, declared, current) and are_as_declared(wanted, a) {
-      standing.is_settled(wanted, later, current) and are_as_declared(wanted, b)
+    if goal.is_goal(wanted, declared, current) and are_as_declared(wanted, a) {
+      goal.is_goal(wanted, later, current) and are_as_declared(wanted, b)
     }
   } by {
     inventory.stays_as_declared(wanted, a, b)

@@ -1,9 +1,9 @@
-import ./standing
+import ./goal
 import ./syntax
 
 // Returns a line for each resource, as it would be created in an empty inventory.
 fn created_properties(text: Str) -> List<Text> {
-  standing.layout(declarations.parse(text), Map()).map((_, properties) => {
+  goal.layout(declarations.parse(text), Map()).map((_, properties) => {
     properties.map((name, value) => "{name}={syntax.value_text(value)}").join(" ")
   })
 }

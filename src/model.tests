@@ -8,7 +8,7 @@ import ./planner
 import ./renames
 import ./runner
 import ./script { Step }
-import ./standing
+import ./goal
 import ./syntax
 
 const node_count = 4
@@ -488,7 +488,7 @@ fn check_change(world: World, edit cloud: Cloud, namings: Namings = no_was) {
   }
 
   if is_still_held(world, renamed) {
-    expect compiler.compile(wanted, before, list) fails standing.StillHeld { .. }
+    expect compiler.compile(wanted, before, list) fails goal.StillHeld { .. }
     return
   }
 

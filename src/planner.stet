@@ -142,7 +142,7 @@ fn Planner.not_kept(self, layout: Layout) -> List<Address> {
     result.has(address) == (layout.has(address) and not @is_kept(address))
   }
 
-  claim if @is_settled() and (layout == @wanted or layout == @current) { result.is_empty() }
+  claim if @has_nothing_to_do() and (layout == @wanted or layout == @current) { result.is_empty() }
 
   layout.keys().filter(address => not @is_kept(address))
 }
@@ -152,7 +152,7 @@ fn Planner.creates(self) -> List<Planned> {
   claim if succeeds { @spares_kept(result) and @creates_all(result) }
   claim if succeeds { @writes_only_kept(result) and has_no_delete(result) }
   claim if succeeds { updates_nothing_fixed(result, @fixed) }
-  claim if @is_settled() { succeeds and result.is_empty() }
+  claim if @has_nothing_to_do() { succeeds and result.is_empty() }
   claim if fails problem {
     problem is :cant_create(ring)
       and is_ring(ring, (holder, target) => holds_firmly(@wanted, @fixed, holder, target))
@@ -232,7 +232,7 @@ fn Planner.updates(self) -> List<Planned> {
   claim updates_nothing_fixed(result, @fixed)
   claim @spares_kept(result) and @can_follow_creates(result)
   claim @writes_only_kept(result) and has_no_delete(result) and @releases_doomed(result)
-  claim if @is_settled() { result.is_empty() }
+  claim if @has_nothing_to_do() { result.is_empty() }
 
   var updates = List<Planned>()
   for address, _ in @wanted {
@@ -260,7 +260,7 @@ fn Planner.changes(self, address: Address) -> Changes {
   proved require is_closed(@wanted), @is_kept(address)
   proved require replacements.can_keep_the_rest(@wanted, @current, @fixed, @replaced)
   claim names_nothing_fixed(result, address, @fixed)
-  claim if @is_settled() { result.is_empty() }
+  claim if @has_nothing_to_do() { result.is_empty() }
   claim every target: Address {
     if sets_handle(result, :placeholder(target)) { @is_new(target) }
   }
@@ -318,7 +318,7 @@ fn Planner.deletes(self) -> List<Planned> {
       and every member in ring { @is_doomed(member) }
   }
 
-  claim if @is_settled() { succeeds and result.is_empty() }
+  claim if @has_nothing_to_do() { succeeds and result.is_empty() }
 
   addresses = @not_kept(@current).reversed()
 

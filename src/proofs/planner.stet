@@ -7,7 +7,7 @@ spec fn Planner.spares_kept(self, steps: [Planned]) -> Bool {
   }
 }
 
-spec fn Planner.is_settled(self) -> Bool {
+spec fn Planner.has_nothing_to_do(self) -> Bool {
   values.is_as_declared(@wanted, @current) and @replaced.is_empty()
 }
 

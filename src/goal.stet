@@ -1,6 +1,8 @@
-// A `?=` property has only a starting value. Once the inventory has the property, its value there
-// stands, and counts as declared. So the planner never has to know which properties these are.
-part proofs/standing
+// Works out what a plan aims for, which is all that counts as declared. Two things in it depend on
+// the inventory, and the planner takes both for ordinary properties:
+// - A `?=` property has only a starting value. Once the inventory has it, its value there stands.
+// - `copies_from` records where a resource's copies came from.
+part proofs/goal
 
 import ./copies { is_record, is_recorded, is_source, keeps_copies }
 import ./declarations { Declarations, Origins }
@@ -15,7 +17,7 @@ pub fn layout(take declared: Declarations, current: Layout) -> Layout {
   proved require declared.is_closed()
 
   // No resource is lost or made up, and one with no `?=` or copy is just as it was declared.
-  claim if succeeds { is_settled(result, declared, current) }
+  claim if succeeds { is_goal(result, declared, current) }
   claim if declared.origins.is_empty() { succeeds and identical(result, declared.layout) }
 
   // What was changed elsewhere is never set back. (`copies_from` can't be declared.)
@@ -49,21 +51,25 @@ pub fn layout(take declared: Declarations, current: Layout) -> Layout {
     invariant values.is_closed(wanted)
     invariant every address, kept in wanted {
       if all_origins.has(address) and not _rest.has(address) {
-        are_settled(kept, written[address], all_origins[address], had_by(address, current))
+        are_goal_properties(kept, written[address], all_origins[address], had_by(address, current))
       } else {
         identical(kept, written[address])
       }
     }
 
-    settle(edit wanted[holder], origins, current.get(holder) else nothing)
+    complete_properties(edit wanted[holder], origins, current.get(holder) else nothing)
     check_targets(holder, wanted[holder], wanted)
   }
 
   wanted
 }
 
-fn settle(edit properties: Properties<Address>, origins: Origins, had: Properties<Address>) {
-  claim are_settled(properties, old properties, origins, had)
+fn complete_properties(
+  edit properties: Properties<Address>,
+  origins: Origins,
+  had: Properties<Address>,
+) {
+  claim are_goal_properties(properties, old properties, origins, had)
 
   for name in origins.starting {
     invariant every done: Text {

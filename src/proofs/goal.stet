@@ -1,7 +1,7 @@
 // What counts as declared, and why that's the same again once the inventory has come to it.
-part of standing
+part of goal
 
-spec fn are_settled(
+spec fn are_goal_properties(
   kept: Properties<Address>,
   declared: Properties<Address>,
   origins: Origins,
@@ -23,12 +23,12 @@ spec fn had_by(holder: Address, current: Layout) -> Properties<Address> {
   current.get(holder) else Properties<Address>()
 }
 
-pub spec fn is_settled(wanted: Layout, declared: Declarations, current: Layout) -> Bool {
+pub spec fn is_goal(wanted: Layout, declared: Declarations, current: Layout) -> Bool {
   opaque
   (every address: Address { wanted.has(address) == declared.layout.has(address) })
     and every holder, kept in wanted {
       if declared.origins.has(holder) {
-        are_settled(
+        are_goal_properties(
           kept,
           declared.layout[holder],
           declared.origins[holder],
@@ -47,7 +47,7 @@ spec fn is_still_held(held: StillHeld, declared: Declarations, current: Layout) 
     and declared.layout.get(held.holder) is some(written)
     and not declared.layout.has(held.target)
     and any kept: Properties<Address> {
-      are_settled(kept, written, origins, had_by(held.holder, current))
+      are_goal_properties(kept, written, origins, had_by(held.holder, current))
         and values.links_to(kept, held.target)
     }
 }
@@ -55,20 +55,25 @@ spec fn is_still_held(held: StillHeld, declared: Declarations, current: Layout) 
 // With the values that stand there, `current` isn't refused, and is as declared.
 pub spec fn asks_nothing(declared: Declarations, current: Layout) -> Bool {
   (every held: StillHeld { not is_still_held(held, declared, current) }) and every wanted: Layout {
-    if is_settled(wanted, declared, current) { values.is_as_declared(wanted, current) }
+    if is_goal(wanted, declared, current) { values.is_as_declared(wanted, current) }
   }
 }
 
 // Once the inventory is as declared, the values that stand then ask for nothing more.
-pub proof fn stays_settled(declared: Declarations, before: Layout, wanted: Layout, after: Layout) {
-  require is_settled(wanted, declared, before), values.is_closed(wanted)
+pub proof fn goal_stays(declared: Declarations, before: Layout, wanted: Layout, after: Layout) {
+  require is_goal(wanted, declared, before), values.is_closed(wanted)
   require values.is_as_declared(wanted, after)
   claim asks_nothing(declared, after)
 
   prove every holder: Address, kept: Properties<Address> {
     if wanted.has(holder)
         and declared.origins.has(holder)
-        and are_settled(kept, declared.layout[holder], declared.origins[holder], after[holder]) {
+        and are_goal_properties(
+          kept,
+          declared.layout[holder],
+          declared.origins[holder],
+          after[holder],
+        ) {
       values.have_same_values(after[holder], kept) and every target: Address {
         if values.links_to(kept, target) { wanted.has(target) }
       }
@@ -92,8 +97,9 @@ proof fn properties_stay(
   after: Properties<Address>,
   again: Properties<Address>,
 ) {
-  require are_settled(wanted, declared, origins, before), values.have_same_values(after, wanted)
-  require are_settled(again, declared, origins, after)
+  require are_goal_properties(wanted, declared, origins, before),
+    values.have_same_values(after, wanted)
+  require are_goal_properties(again, declared, origins, after)
   claim values.have_same_values(after, again)
   claim every target: Address {
     if values.links_to(again, target) { values.links_to(wanted, target) }
