@@ -1,33 +1,13 @@
-// Reads the declarations, and follows each reference until only ids are left to be filled in.
-//
-//     subnet.web was subnet.www {
-//       network = network.main.id
-//       name = "${network.main.name}-web"
-//       size ?= "small"
-//     }
+// The declarations, with each reference followed until only ids are left to be filled in.
 import graph
 import scan { Scanner }
+import ./blocks { Blocks, Reference, Slot }
+import ./former_names { FormerNames }
 import ./ordering { Need }
 import ./syntax
-import ./values { Address, Item, Layout, Piece, Properties, Value, copies_from, has_link, links_to }
+import ./values { Address, Item, Layout, Piece, Properties, Value, has_link, links_to }
 
-// One property of one resource, such as network.main.name.
-data Slot { address: Address, property: Text }
-
-Slot is Shown {
-  fn text(self) -> Text { "{@address}.{@property}" }
-}
-
-data Reference { target: Slot, offset: Size }
-
-type Declared = Map<Address, Properties<Reference>>
 type Resolved = Map<Slot, Value<Address>>
-
-// What each declaration lists after `was`, if it has one.
-pub type FormerNames = Map<Address, List<Address>>
-
-// The properties that each declaration sets with `?=`, if it has any.
-type Starts = Map<Address, Set<Text>>
 
 // A property that copies one of another resource's.
 pub data Copying { property: Text, source: Address }
@@ -60,28 +40,27 @@ pub fn parse(text: Str) -> Declarations {
   claim if succeeds { result.is_closed() }
 
   var source = syntax.start(text)
-  (declared, former_names, starts) = read_declarations(edit source)
-  resolved = resolve_all(declared, starts, source)
-  layout = layout_of(declared, resolved)
-  Declarations { layout, former_names, origins: origins_of(declared, starts) }
+  (written, former_names) = blocks.read_all(edit source)
+  resolved = resolve_all(written, source)
+  Declarations { layout: layout_of(written, resolved), former_names, origins: origins_of(written) }
 }
 
-fn origins_of(declared: Declared, starts: Starts) -> Map<Address, Origins> {
-  claim every address, _ in result { declared.has(address) }
+fn origins_of(blocks: Blocks) -> Map<Address, Origins> {
+  claim every address, _ in result { blocks.has(address) }
 
   // No copy is missed, which would let its source be deleted first.
-  claim every holder, written in declared { lists_copies(result, holder, written) }
+  claim every holder, block in blocks { lists_copies(result, holder, block.properties) }
 
   var origins = Map<Address, Origins>()
-  for address, written in declared {
-    invariant every holder, _ in origins { declared.has(holder) and not _rest.has(holder) }
-    invariant every holder, done in declared {
-      _rest.has(holder) or lists_copies(origins, holder, done)
+  for address, block in blocks {
+    invariant every holder, _ in origins { blocks.has(holder) and not _rest.has(holder) }
+    invariant every holder, done in blocks {
+      _rest.has(holder) or lists_copies(origins, holder, done.properties)
     }
 
-    copies = copies_in(address, written)
-    if copies.is_empty() and not starts.has(address) { continue }
-    origins[address] = Origins { starting: starts.get(address) else Set(), copies }
+    copies = copies_in(address, block.properties)
+    if copies.is_empty() and block.starting.is_empty() { continue }
+    origins[address] = Origins { starting: block.starting, copies }
   }
 
   origins
@@ -117,17 +96,17 @@ fn copies_in(address: Address, written: Properties<Reference>) -> List<Copying> 
     }
 
     copies.append(value.links().filter_map(reference => {
-      is_copy = reference.target.address != address and reference.target.property != "id"
-      if is_copy { Copying { property, source: reference.target.address } } else { none }
+      source = reference.target.address
+      if reference.is_copy() and source != address { Copying { property, source } } else { none }
     }))
   }
 
   copies
 }
 
-spec fn names_only_declared(value: Value<Reference>, declared: Declared) -> Bool {
+spec fn names_only_declared(value: Value<Reference>, blocks: Blocks) -> Bool {
   every reference: Reference {
-    if value.mentions(reference) { declared.has(reference.target.address) }
+    if value.mentions(reference) { blocks.has(reference.target.address) }
   }
 }
 
@@ -135,49 +114,49 @@ spec fn is_linked(resolved: Resolved, address: Address) -> Bool {
   any _, value in resolved { value.mentions(address) }
 }
 
-fn resolve_all(declared: Declared, starts: Starts, source: Scanner) -> Resolved {
-  claim if succeeds { keeps_every_id(declared, result) }
+fn resolve_all(blocks: Blocks, source: Scanner) -> Resolved {
+  claim if succeeds { keeps_every_id(blocks, result) }
   claim if succeeds {
     every address: Address {
-      if is_linked(result, address) { declared.has(address) }
+      if is_linked(result, address) { blocks.has(address) }
     }
   }
 
   var resolved = Resolved()
-  for slot in resolution_order(declared, starts, source) {
-    resolved[slot] = resolve(declared[slot.address][slot.property], resolved, source)
+  for slot in resolution_order(blocks, source) {
+    resolved[slot] = resolve(blocks[slot.address].properties[slot.property], resolved, source)
   }
 
   resolved
 }
 
-fn layout_of(declared: Declared, resolved: Resolved) -> Layout {
-  proved require keeps_every_id(declared, resolved)
+fn layout_of(blocks: Blocks, resolved: Resolved) -> Layout {
+  proved require keeps_every_id(blocks, resolved)
 
   // No resource is lost, which would have it deleted.
-  claim every address: Address { result.has(address) == declared.has(address) }
+  claim every address: Address { result.has(address) == blocks.has(address) }
   claim links_are_from(result, resolved)
 
   // No property is lost or made up, either of which could have its resource replaced.
-  claim every holder, properties in declared {
-    keeps_properties(holder, properties, result[holder], resolved)
+  claim every holder, block in blocks {
+    keeps_properties(holder, block.properties, result[holder], resolved)
   }
 
   // No id is lost, which would let its resource be deleted first.
-  claim every holder, properties in declared {
-    every property, value in properties { keeps_ids(value, result[holder][property]) }
+  claim every holder, block in blocks {
+    every property, value in block.properties { keeps_ids(value, result[holder][property]) }
   }
 
   var layout = Layout()
-  order = reading_order(declared)
+  order = reading_order(blocks)
   for at, address in order {
     invariant every done: Address { layout.has(done) == order[..at].has(done) }
     invariant links_are_from(layout, resolved)
     invariant every holder, kept in layout {
-      keeps_properties(holder, declared[holder], kept, resolved)
+      keeps_properties(holder, blocks[holder].properties, kept, resolved)
     }
 
-    layout[address] = properties_of(address, declared[address], resolved)
+    layout[address] = properties_of(address, blocks[address].properties, resolved)
   }
 
   layout
@@ -231,11 +210,11 @@ spec fn keeps_ids(written: Value<Reference>, kept: Value<Address>) -> Bool {
   }
 }
 
-spec fn keeps_every_id(declared: Declared, resolved: Resolved) -> Bool {
+spec fn keeps_every_id(blocks: Blocks, resolved: Resolved) -> Bool {
   every slot, kept in resolved {
-    declared.has(slot.address)
-      and declared[slot.address].has(slot.property)
-      and keeps_ids(declared[slot.address][slot.property], kept)
+    blocks.has(slot.address)
+      and blocks[slot.address].properties.has(slot.property)
+      and keeps_ids(blocks[slot.address].properties[slot.property], kept)
   }
 }
 
@@ -245,97 +224,26 @@ spec fn links_are_from(layout: Layout, resolved: Resolved) -> Bool {
   }
 }
 
-fn read_declarations(edit input: Scanner) -> (Declared, FormerNames, Starts) {
-  var declared = Declared(), former_names = FormerNames(), listed_at = Map<Address, Size>()
-  var starts = Starts()
-  while input.skip_to_token() is not none {
-    start = input.offset()
-    address = syntax.read_address(edit input)
-    if declared.has(address) { fail input.error_at(start, "{address} is declared twice") }
-    if syntax.eat_keyword(edit input, "was") {
-      former_names[address] = read_former_names(edit input, address, edit listed_at)
-    }
-
-    declared[address] = syntax.read_entries(edit input, (edit entry, name) => {
-      if entry.eat_token("?=") {
-        starts.get_or_insert(address, Set()).add(name)
-      } else {
-        entry.expect_token("=")
-      }
-
-      syntax.read_value(edit entry, (edit rest) => read_reference(edit rest))
-    })
-
-    if declared[address].has(copies_from) {
-      fail input.error_at(start, "{copies_from} can't be set: it's worked out from the references")
-    }
-  }
-
-  // So no rename has to wait for another to free its new name.
-  for name, offset in listed_at {
-    if former_names.has(name) {
-      fail input.error_at(offset, "{name} is a former name, so it can't have a `was` of its own")
-    }
-  }
-
-  (declared, former_names, starts)
-}
-
-// `listed_at` has the offset of each former name in the file so far.
-fn read_former_names(
-  edit input: Scanner,
-  present: Address,
-  edit listed_at: Map<Address, Size>,
-) -> List<Address> {
-  var names = List<Address>()
-  loop {
-    start = syntax.next_offset(edit input)
-    name = syntax.read_address(edit input, "a former name, as in server.web")
-    if name.kind != present.kind {
-      fail input.error_at(start, "{name} isn't of the same kind as {present}")
-    }
-
-    if name == present {
-      fail input.error_at(start, "{name} can't be its own former name")
-    }
-
-    if listed_at.has(name) {
-      fail input.error_at(start, "{name} is listed twice as a former name")
-    }
-
-    listed_at[name] = start
-    names.push(name)
-    if not input.eat_token(",") { return names }
-  }
-}
-
-fn read_reference(edit input: Scanner) -> Reference {
-  offset = syntax.next_offset(edit input)
-  address = syntax.read_address(edit input, "a value, as in \"text\", 8, true or network.main.id")
-  property = syntax.read_member(edit input, "a property after {address}, as in {address}.id")
-  Reference { target: Slot { address, property }, offset }
-}
-
 // Puts each property after those that it copies. Ids add nothing to the order, so two resources may
 // refer to each other as long as no property depends on itself.
-fn resolution_order(declared: Declared, starts: Starts, source: Scanner) -> List<Slot> {
+fn resolution_order(blocks: Blocks, source: Scanner) -> List<Slot> {
   claim if succeeds {
-    every _, properties in declared {
-      every _, value in properties { names_only_declared(value, declared) }
+    every _, block in blocks {
+      every _, value in block.properties { names_only_declared(value, blocks) }
     }
   }
 
   var slots = List<Slot>(), copies = List<(Slot, Slot)>()
-  for address, properties in declared {
-    for property, value in properties {
-      invariant every done, checked in properties {
-        _rest.has(done) or names_only_declared(checked, declared)
+  for address, block in blocks {
+    for property, value in block.properties {
+      invariant every done, checked in block.properties {
+        _rest.has(done) or names_only_declared(checked, blocks)
       }
 
       slot = Slot { address, property }
       for reference in value.links() {
-        check_target(reference, declared, starts, source)
-        if reference.target.property != "id" { copies.push((slot, reference.target)) }
+        check_target(reference, blocks, source)
+        if reference.is_copy() { copies.push((slot, reference.target)) }
       }
 
       slots.push(slot)
@@ -346,7 +254,7 @@ fn resolution_order(declared: Declared, starts: Starts, source: Scanner) -> List
     :sorted(order) => order
     :cycle(cycle) => {
       first = cycle[0]
-      culprit = declared[first.address][first.property].links()
+      culprit = blocks[first.address].properties[first.property].links()
           .first_where(reference => reference.target == cycle[1 % cycle.size])
         else panic("each property in a cycle refers to the next")
       path = cycle.map(slot => "{slot}").join(" -> ")
@@ -356,30 +264,30 @@ fn resolution_order(declared: Declared, starts: Starts, source: Scanner) -> List
 }
 
 // Updates are made in this order, so a property is changed before its copies are.
-fn reading_order(declared: Declared) -> List<Address> {
-  claim every address: Address { result.has(address) == declared.has(address) }
+fn reading_order(blocks: Blocks) -> List<Address> {
+  claim every address: Address { result.has(address) == blocks.has(address) }
 
   var needs = List<Need>()
-  for holder, properties in declared {
-    for _, value in properties {
+  for holder, block in blocks {
+    for _, value in block.properties {
       for link in value.links() {
         needs.push(Need { holder, target: link.target.address, is_firm: false })
       }
     }
   }
 
-  ordering.order(declared.keys(), needs) catch _ { panic("a ring is made of firm needs") }
+  ordering.order(blocks.keys(), needs) catch _ { panic("a ring is made of firm needs") }
 }
 
-fn check_target(reference: Reference, declared: Declared, starts: Starts, source: Scanner) {
+fn check_target(reference: Reference, blocks: Blocks, source: Scanner) {
   target = reference.target
-  properties = declared.get(target.address)
+  block = blocks.get(target.address)
     else fail source.error_at(reference.offset, "{target.address} isn't declared")
-  if target.property != "id" and not properties.has(target.property) {
+  if reference.is_copy() and not block.properties.has(target.property) {
     fail source.error_at(reference.offset, "{target.address} has no property {target.property}")
   }
 
-  if starts.get(target.address) is some(names) and names.has(target.property) {
+  if block.starting.has(target.property) {
     fail source.error_at(reference.offset, "{target} can't be copied: it has only a starting value")
   }
 }
