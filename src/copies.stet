@@ -4,7 +4,7 @@
 //   the source already. Only that record shows that an earlier plan used the value.
 part proofs/copies
 
-import ./declarations { Origins }
+import ./origins { Origins }
 import ./values { Address, Item, Properties, Value, copies_from }
 
 // Adds `copies_from` if there's anything to list. `had` is the resource's properties in the

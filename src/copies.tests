@@ -1,5 +1,6 @@
 import ./goal
 import ./syntax
+import ./declarations
 
 // Returns a line for each resource, as it would be created in an empty inventory.
 fn created_properties(text: Str) -> List<Text> {

@@ -1,3 +1,5 @@
+import scan
+
 // Returns what x.a.value comes to, with each id shown as its resource's address.
 fn resolved_value(value: Str) -> Text {
   layout = parse(

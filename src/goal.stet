@@ -5,7 +5,8 @@
 part proofs/goal
 
 import ./copies { is_record, is_recorded, is_source, keeps_copies }
-import ./declarations { Declarations, Origins }
+import ./declarations { Declarations }
+import ./origins { Origins }
 import ./values { Address, Layout, Properties, Value, copies_from }
 
 // A value that stands has the id of a resource that's no longer declared.
