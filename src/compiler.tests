@@ -195,10 +195,23 @@ test "a rehearsal notices a script that's refused, wrong or incomplete" {
 }
 
 test "reading back notices a script that's unreadable, or isn't the plan" {
-  plan = planner.plan(declarations.parse(`x.a { p = 1 }`).layout, Map(), Map(), fixed.parse(""))
+  plan = Plan(declarations.parse(`x.a { p = 1 }`), inventory_file.parse(""), fixed.parse(""))
   expect read_back(`for inventory 0 create x.a { p = 1 } end`, plan) is not none
 
   steps = each("create", "", `create x.a { p = "1" }`, `create x.a { p = 1 } delete x.a @a`)
+  expect read_back("for inventory 0 {steps} end", plan) is none
+}
+
+test "reading back notices a rename that's wrong, missing or out of place" {
+  declared = declarations.parse(`x.b was x.a {} x.c {}`)
+  plan = Plan(declared, inventory_file.parse(`x.a @a {}`), fixed.parse(""))
+  expect read_back(`for inventory 0 rename x.a @a to x.b create x.c {} end`, plan) is not none
+
+  steps = each(
+    `rename x.a @a to x.d create x.c {}`,
+    `create x.c {}`,
+    `create x.c {} rename x.a @a to x.b`,
+  )
   expect read_back("for inventory 0 {steps} end", plan) is none
 }
 

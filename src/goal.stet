@@ -6,6 +6,7 @@ part proofs/goal
 
 import ./copies { is_record, is_recorded, is_source, keeps_copies }
 import ./declarations { Declarations }
+import ./inventory { Resources, are_as_declared }
 import ./origins { Origins }
 import ./values { Address, Layout, Properties, Value, copies_from }
 
@@ -100,6 +101,16 @@ fn check_targets(holder: Address, properties: Properties<Address>, declared: Lay
     for target in value.links() {
       if not declared.has(target) { fail StillHeld { holder, property, target } }
     }
+  }
+}
+
+// The resources are as declared, with the values that stand in this inventory or an earlier one.
+pub spec fn is_reached(declared: Declarations, resources: Resources) -> Bool {
+  opaque
+  any wanted: Layout, current: Layout {
+    is_goal(wanted, declared, current)
+      and values.is_closed(wanted)
+      and are_as_declared(wanted, resources)
   }
 }
 

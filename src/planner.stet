@@ -16,7 +16,6 @@ import ./values { Address, Id, Layout, Properties, Value, holds, is_closed }
 
 // Why a step is in the plan.
 pub type Purpose =
-  | rename(Address)  // Gives a resource its declared name, before the planner's own steps.
   | add              // Creates a newly declared resource.
   | replace(Reason)  // Creates the replacement for an existing one.
   | complete         // Sets what had to be left out of a create, because of a cycle.

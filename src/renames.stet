@@ -2,9 +2,12 @@
 import ./declarations { Declarations }
 import ./inventory { Inventory, has_unique_addresses }
 import ./planner { Planned }
+import ./script { Step }
 import ./values { Address, Id, Layout }
 
 pub data Rename { from: Address, id: Id, to: Address }
+
+pub fn Rename.step(self) -> Step { :rename(@from, @id, @to) }
 
 // The inventory has several resources that one declaration could mean.
 pub data Ambiguous { declared: Address, found: List<Address> }
@@ -135,7 +138,7 @@ pub spec fn is_also_replaced(rename: Rename, wanted: Layout, plan: [Planned]) ->
 
 // A resource with a former name that's declared again may be the one that's meant to have that name
 // now. The files can't tell, so a plan may rename it, but not destroy it.
-pub fn check_replacements(renames: [Rename], wanted: Layout, plan: [Planned]) {
+pub fn check_reused_names(renames: [Rename], wanted: Layout, plan: [Planned]) {
   claim succeeds == every rename in renames { not is_also_replaced(rename, wanted, plan) }
   claim if fails problem {
     renames.has(problem.rename) and is_also_replaced(problem.rename, wanted, plan)

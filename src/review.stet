@@ -1,50 +1,41 @@
 // Writes a plan out for its reviewer, with a summary, why each step is there, and what it replaces.
 import ./fixed { Fixed }
-import ./planner { Planned, Purpose }
+import ./inventory { has_unique_addresses }
+import ./plan { Plan }
+import ./planner { Planned }
 import ./script { Handle, Remarks, Script, Step }
 import ./slips
 import ./syntax
 import ./values { Address, Id, Layout, Properties, Value }
-import ./inventory { Inventory, has_unique_addresses }
 
-// `inventory` has the new names already, but the fingerprint is from before any step.
-pub fn text(
-  plan: [Planned],
-  fingerprint: Str,
-  wanted: Layout,
-  inventory: Inventory,
-  fixed: Fixed,
-) -> Text {
-  proved require has_unique_addresses(inventory.resources)
+// The fingerprint is that of the original inventory, before any rename.
+pub fn text(plan: Plan, fingerprint: Str, fixed: Fixed) -> Text {
+  proved require has_unique_addresses(plan.renamed.resources)
 
-  ids = inventory.ids()
-  script = Script { fingerprint, steps: plan.map(planned => planned.step) }
-
-  body = script.text(at => {
-    address = plan[at].step.address()
-    var remarks = Remarks { above: explanation(plan[at], wanted) }
-    if ids.get(address) is some(id) and wanted.get(address) is some(after) {
-      remarks.beside = old_values(plan[at].step, inventory.resources[id].properties, after)
+  steps = plan.renames.map(rename => rename.step()) + plan.planned.map(planned => planned.step)
+  ids = plan.renamed.ids()
+  body = Script { fingerprint, steps }.text(at => {
+    if plan.renames.get(at) is some(rename) {
+      Remarks { above: "Rename {rename.from} to {rename.to}." }
+    } else {
+      remarks_on(plan.planned[at - plan.renames.size], plan, ids)
     }
-
-    remarks
   })
 
-  warnings = pasted_id_warnings(plan, wanted)
-    + misspelling_warnings(plan, unused_entries(fixed, wanted, inventory))
+  warnings = pasted_id_warnings(plan) + misspelling_warnings(plan, unused_entries(fixed, plan))
   notes = warnings.map(warning => "# Warning: {warning}\n").join("")
   "# {summary(plan)}\n{notes}{body}"
 }
 
 // An id that was pasted into a text isn't a reference, though its author may have meant it as one.
 // It can't be refused, since a host's name may happen to be spelled the same.
-fn pasted_id_warnings(plan: [Planned], wanted: Layout) -> List<Text> {
+fn pasted_id_warnings(plan: Plan) -> List<Text> {
   var deleted = Map<Text, Address>(), found = Set<Text>()
-  for planned in plan {
+  for planned in plan.planned {
     if planned.step is :delete(address, id) { deleted[id.word] = address }
   }
 
-  for holder, properties in wanted {
+  for holder, properties in plan.wanted {
     for name, value in properties {
       for word in value.literals().flat_map(text => syntax.names_in(text)) {
         address = deleted.get(word) else continue
@@ -57,9 +48,9 @@ fn pasted_id_warnings(plan: [Planned], wanted: Layout) -> List<Text> {
 }
 
 // The fixed list may be a provider's whole manual, so being unused doesn't make an entry suspect.
-fn misspelling_warnings(plan: [Planned], unused: [Text]) -> List<Text> {
+fn misspelling_warnings(plan: Plan, unused: [Text]) -> List<Text> {
   var changed = Set<Text>()
-  for planned in plan {
+  for planned in plan.planned {
     :update(address, _, changes) = planned.step else continue
     for name, _ in changes { changed.add("{address.kind}.{name}") }
   }
@@ -70,41 +61,51 @@ fn misspelling_warnings(plan: [Planned], unused: [Text]) -> List<Text> {
 }
 
 // Returns the fixed entries whose property no resource of that kind has, or is declared to have.
-fn unused_entries(fixed: Fixed, wanted: Layout, inventory: Inventory) -> List<Text> {
+fn unused_entries(fixed: Fixed, plan: Plan) -> List<Text> {
   var unused = Set<Text>()
   for kind, names in fixed.by_kind {
     for name in names { unused.add("{kind}.{name}") }
   }
 
-  for address, properties in wanted {
+  for address, properties in plan.wanted {
     for name, _ in properties { unused.swap_remove("{address.kind}.{name}") }
   }
 
-  for _, resource in inventory.resources {
+  for _, resource in plan.renamed.resources {
     for name, _ in resource.properties { unused.swap_remove("{resource.address.kind}.{name}") }
   }
 
   unused.keys()
 }
 
-fn summary(plan: [Planned]) -> Text {
-  if plan.is_empty() { return "No steps: the inventory is as declared." }
+fn summary(plan: Plan) -> Text {
+  if plan.size() == 0 { return "No steps: the inventory is as declared." }
 
-  renamed = plan.count(planned => planned.purpose is :rename(_))
-  added = plan.count(planned => planned.purpose is :add)
-  changed = plan.count(planned => planned.purpose is :change)
-  replaced = plan.count(planned => planned.purpose is :replace(_))
-  removed = plan.count(planned => planned.purpose is :remove)
+  renamed = plan.renames.size
+  added = plan.planned.count(planned => planned.purpose is :add)
+  changed = plan.planned.count(planned => planned.purpose is :change)
+  replaced = plan.planned.count(planned => planned.purpose is :replace(_))
+  removed = plan.planned.count(planned => planned.purpose is :remove)
   start = if renamed == 0 { "" } else { "{renamed.with_commas()} to rename, " }
   "{start}{added.with_commas()} to add, {changed.with_commas()} to change in place, "
     + "{replaced.with_commas()} to replace and {removed.with_commas()} to remove, "
-    + "in {plan.size.with_noun("step", "steps")}."
+    + "in {plan.size().with_noun("step", "steps")}."
+}
+
+// `ids` has the id at each address in the renamed inventory.
+fn remarks_on(planned: Planned, plan: Plan, ids: Map<Address, Id>) -> Remarks {
+  address = planned.step.address()
+  var remarks = Remarks { above: explanation(planned, plan.wanted) }
+  if ids.get(address) is some(id) and plan.wanted.get(address) is some(after) {
+    remarks.beside = old_values(planned.step, plan.renamed.resources[id].properties, after)
+  }
+
+  remarks
 }
 
 fn explanation(planned: Planned, wanted: Layout) -> Text {
   address = planned.step.address()
   why = match planned.purpose {
-    :rename(to) => "Rename {address} to {to}."
     :add => "Add {address}."
     :replace(reason) => match reason.cause {
       :changes => "Replace {address}: {reason.property} is fixed, and changes."

@@ -60,7 +60,7 @@ pub spec fn asks_nothing(declared: Declarations, current: Layout) -> Bool {
 }
 
 // Once the inventory is as declared, the values that stand then ask for nothing more.
-pub proof fn goal_stays(declared: Declarations, before: Layout, wanted: Layout, after: Layout) {
+proof fn goal_stays(declared: Declarations, before: Layout, wanted: Layout, after: Layout) {
   require is_goal(wanted, declared, before), values.is_closed(wanted)
   require values.is_as_declared(wanted, after)
   claim asks_nothing(declared, after)
@@ -113,4 +113,41 @@ proof fn properties_stay(
   prove every source: Address { is_recorded(source, again) == is_recorded(source, wanted) }
 
   copies.records_agree(wanted, again)
+}
+
+// So resources that have reached a goal ask for nothing, whichever inventory it was worked out for.
+pub proof fn reached_asks_nothing(declared: Declarations, current: Layout, resources: Resources) {
+  require inventory.describes(current, resources)
+  claim if is_reached(declared, resources) { asks_nothing(declared, current) }
+
+  prove every reached: Layout, before: Layout {
+    if is_goal(reached, declared, before)
+        and values.is_closed(reached)
+        and are_as_declared(reached, resources) {
+      asks_nothing(declared, current)
+    }
+  } by {
+    inventory.layout_decides(reached, current, resources)
+    goal_stays(declared, before, reached, current)
+  }
+}
+
+// Neither the former names nor the order in the inventory's file matter.
+pub proof fn stays_reached(
+  declared: Declarations,
+  later: Declarations,
+  a: Resources,
+  b: Resources,
+) {
+  require identical(later.layout, declared.layout), identical(later.origins, declared.origins)
+  require is_reached(declared, a), b == a
+  claim is_reached(later, b)
+
+  prove every wanted: Layout, current: Layout {
+    if is_goal(wanted, declared, current) and are_as_declared(wanted, a) {
+      is_goal(wanted, later, current) and are_as_declared(wanted, b)
+    }
+  } by {
+    inventory.stays_as_declared(wanted, a, b)
+  }
 }
