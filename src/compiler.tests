@@ -1,10 +1,10 @@
-import ./inventory_file
+import ./helpers { converge_in_turn, script_for }
 
 const list = "network.cidr subnet.network"
 
 // Returns the script without its fingerprint's line.
 fn compiled(declared: Str, existing: Str, entries: Str = list) -> Text {
-  text = compile(declarations.parse(declared), inventory_file.parse(existing), fixed.parse(entries))
+  text = script_for(declared, existing, entries)
   text.lines().filter(line => not line.starts_with("for inventory")).join("\n")
 }
 
@@ -215,22 +215,10 @@ test "reading back notices a rename that's wrong, missing or out of place" {
   expect read_back("for inventory 0 {steps} end", plan) is none
 }
 
-// Applies each version of the declarations in turn, from nothing, and returns the last one's log.
-fn last_log(versions: [Text]) -> List<Text> {
-  var applied = runner.Applied { contents: "", log: [] }
-  for declared in versions {
-    before = inventory_file.parse(applied.contents)
-    text = compile(declarations.parse(declared), before, fixed.parse(list))
-    applied = runner.apply_to_file(script.parse(text), applied.contents, fixed.parse(list))
-  }
-
-  applied.log
-}
-
 test "a resource that's referred to by a property, and not by its id, outlasts its referrer" {
   site = `network.main { cidr = "a" } subnet.web { network = network.main.cidr }`
   next = each("", site.replace(`"a"`, `"b"`))
-  expect last_log([site, next]).last_items(2)
+  expect converge_in_turn([site, next], list).log.last_items(2)
     == ["deleted subnet.web @subnet-2", "deleted network.main @network-1"]
 }
 

@@ -1,4 +1,5 @@
 import scan
+import ./helpers { mistake }
 
 // Returns what x.a.value comes to, with each id shown as its resource's address.
 fn resolved_value(value: Str) -> Text {
@@ -9,11 +10,6 @@ fn resolved_value(value: Str) -> Text {
   ).layout
 
   syntax.value_text(layout[Address { kind: "x", name: "a" }]["value"])
-}
-
-fn mistake(text: Str) -> Text {
-  _ = parse(text) catch e { return "{e.line}:{e.column}: {e.message}" }
-  "no mistake"
 }
 
 test "a reference takes the value that it leads to, wherever that's declared" {
@@ -37,20 +33,20 @@ test "a resource comes after one that it copies from" {
 }
 
 test "a mistake is reported where it is" {
-  expect mistake("x.a \{}\nx.a \{}") == "2:1: x.a is declared twice"
-  expect mistake(`x.a { p = x.b.id }`) == "1:11: x.b isn't declared"
-  expect mistake(`x.a { p = "${x.a.q}" }`) == "1:14: x.a has no property q"
-  expect mistake(`x.a { p = x.a }`) == "1:14: expected a property after x.a, as in x.a.id"
-  expect mistake(`x.a { p = small }`)
+  expect mistake(parse, "x.a \{}\nx.a \{}") == "2:1: x.a is declared twice"
+  expect mistake(parse, `x.a { p = x.b.id }`) == "1:11: x.b isn't declared"
+  expect mistake(parse, `x.a { p = "${x.a.q}" }`) == "1:14: x.a has no property q"
+  expect mistake(parse, `x.a { p = x.a }`) == "1:14: expected a property after x.a, as in x.a.id"
+  expect mistake(parse, `x.a { p = small }`)
     == `1:11: expected a value, as in "text", 8, true or network.main.id`
-  expect mistake(`x.a { p = [] q = "-${x.a.p}" }`)
+  expect mistake(parse, `x.a { p = [] q = "-${x.a.p}" }`)
     == "1:22: x.a.p is a list, which can't go inside a text"
-  expect mistake(`x.a { p = x.a.p }`) == "1:11: a property depends on itself: x.a.p -> x.a.p"
-  expect mistake(`x.a { p = [x.b.id, x.b.q] } x.b { q = x.a.p }`)
+  expect mistake(parse, `x.a { p = x.a.p }`) == "1:11: a property depends on itself: x.a.p -> x.a.p"
+  expect mistake(parse, `x.a { p = [x.b.id, x.b.q] } x.b { q = x.a.p }`)
     == "1:20: a property depends on itself: x.a.p -> x.b.q -> x.a.p"
-  expect mistake(`x.a { copies_from = [] }`)
+  expect mistake(parse, `x.a { copies_from = [] }`)
     == "1:1: copies_from can't be set: it's worked out from the references"
-  expect mistake(`server web {}`) == "1:1: expected a resource, as in server.web"
+  expect mistake(parse, `server web {}`) == "1:1: expected a resource, as in server.web"
 }
 
 fn former_names_in(text: Str) -> List<Text> {
@@ -66,19 +62,20 @@ test "former names are listed with commas, and don't change what's declared" {
 }
 
 test "a mistake in a former name is reported where that name is" {
-  expect mistake(`x.a was x.b, y.c {}`) == "1:14: y.c isn't of the same kind as x.a"
-  expect mistake(`x.a was x.b, x.a {}`) == "1:14: x.a can't be its own former name"
-  expect mistake(`x.a was x.b, x.b {}`) == "1:14: x.b is listed twice as a former name"
-  expect mistake("x.a was x.b \{}\nx.c was x.b \{}") == "2:9: x.b is listed twice as a former name"
-  expect mistake(`x.a was {}`) == "1:9: expected a former name, as in server.web"
-  expect mistake(`x.a was x.b, {}`) == "1:14: expected a former name, as in server.web"
-  expect mistake(`x.a was x.b { p = x.b.id }`) == "1:19: x.b isn't declared"
+  expect mistake(parse, `x.a was x.b, y.c {}`) == "1:14: y.c isn't of the same kind as x.a"
+  expect mistake(parse, `x.a was x.b, x.a {}`) == "1:14: x.a can't be its own former name"
+  expect mistake(parse, `x.a was x.b, x.b {}`) == "1:14: x.b is listed twice as a former name"
+  expect mistake(parse, "x.a was x.b \{}\nx.c was x.b \{}")
+    == "2:9: x.b is listed twice as a former name"
+  expect mistake(parse, `x.a was {}`) == "1:9: expected a former name, as in server.web"
+  expect mistake(parse, `x.a was x.b, {}`) == "1:14: expected a former name, as in server.web"
+  expect mistake(parse, `x.a was x.b { p = x.b.id }`) == "1:19: x.b isn't declared"
 }
 
 test "a former name can't be declared again with a `was`, before it's listed or after" {
   message = "x.b is a former name, so it can't have a `was` of its own"
-  expect mistake("x.a was x.b \{}\nx.b was {each("x.a", "x.c")} \{}") == "1:9: {message}"
-  expect mistake("x.b was x.c \{}\nx.a was x.b \{}") == "2:9: {message}"
+  expect mistake(parse, "x.a was x.b \{}\nx.b was {each("x.a", "x.c")} \{}") == "1:9: {message}"
+  expect mistake(parse, "x.b was x.c \{}\nx.a was x.b \{}") == "2:9: {message}"
 }
 
 test "a starting value is any value that = takes" {
@@ -100,24 +97,24 @@ test "a property with a starting value can't be copied, however it's reached" {
     ("q = [1, x.a.p]", 9),
     (`q = "-${x.a.p}"`, 9),
   )
-  expect mistake("x.a \{ p ?= 1\n{copier} }")
+  expect mistake(parse, "x.a \{ p ?= 1\n{copier} }")
     == "2:{column}: x.a.p can't be copied: it has only a starting value"
 }
 
 test "only the copy of that very property is a mistake, wherever it's declared" {
   sources = ` x.a { p ?= 1  q = 2 } x.b { p = 3 }`
-  expect mistake(`x.c { p = [x.a.id, x.a.q, x.b.p] }` + sources) == "no mistake"
-  expect mistake(`x.c { p = x.a.p }` + sources)
+  expect mistake(parse, `x.c { p = [x.a.id, x.a.q, x.b.p] }` + sources) == "no mistake"
+  expect mistake(parse, `x.c { p = x.a.p }` + sources)
     == "1:11: x.a.p can't be copied: it has only a starting value"
 }
 
 test "a starting value is checked as any other is" {
-  expect mistake(`x.a { p ?= x.b.id }`) == "1:12: x.b isn't declared"
-  expect mistake(`x.a { p = [] q ?= "-${x.a.p}" }`)
+  expect mistake(parse, `x.a { p ?= x.b.id }`) == "1:12: x.b isn't declared"
+  expect mistake(parse, `x.a { p = [] q ?= "-${x.a.p}" }`)
     == "1:23: x.a.p is a list, which can't go inside a text"
-  expect mistake(`x.a { p ?= 1  p = 1 }`) == "1:15: p is set twice"
-  expect mistake(`x.a { id ?= 1 }`) == "1:7: id can't be set: it's given at creation"
-  expect mistake(`x.a { copies_from ?= [] }`)
+  expect mistake(parse, `x.a { p ?= 1  p = 1 }`) == "1:15: p is set twice"
+  expect mistake(parse, `x.a { id ?= 1 }`) == "1:7: id can't be set: it's given at creation"
+  expect mistake(parse, `x.a { copies_from ?= [] }`)
     == "1:1: copies_from can't be set: it's worked out from the references"
   expect parse(`x.a { p ? = 1 }`) fails scan.ParseError { line: 1, column: 9, .. }
 }

@@ -1,20 +1,15 @@
 import ./compiler
 import ./fixed
+import ./helpers { converge, converge_in_turn }
 import ./inventory_file
 import ./planner
-import ./runner
 import ./script
 
 const entries = "x.image x.parent"
 
 // Returns the script, having checked that it applies and leaves nothing more to do.
 fn planned(declared: Str, existing: Str) -> Text {
-  wanted = declarations.parse(declared)
-  list = fixed.parse(entries)
-  text = compiler.compile(wanted, inventory_file.parse(existing), list)
-  saved = runner.apply_to_file(script.parse(text), existing, list).contents
-  expect compiler.compile(wanted, inventory_file.parse(saved), list).starts_with("# No steps")
-  text
+  converge(declarations.parse(declared), existing, entries).script
 }
 
 // Returns a line for each step, without its comments.
@@ -159,28 +154,18 @@ test "a record is dropped only if both the copy and the id are set with =" {
     == [`update x.c @c { peer = @a }`]
 }
 
-// Returns the inventory's file after a plan has been applied to it.
-fn applied(declared: Str, existing: Str) -> Text {
-  runner.apply_to_file(
-    script.parse(planned(declared, existing)),
-    existing,
-    fixed.parse(entries),
-  ).contents
-}
-
 const source_last: List<Text> = ["delete x.b @x-2", "delete x.a @x-1"]
 
 test "a starting value's source is deleted last, though its id was held for a while" {
-  var existing = ""
-  for peer in ["", "peer = x.a.id", ""] {
-    existing = applied("x.a \{ port = 80 } x.b \{ port ?= x.a.port  {peer} }", existing)
-  }
+  versions = ["", "peer = x.a.id", ""].map(peer => {
+    "x.a \{ port = 80 } x.b \{ port ?= x.a.port  {peer} }"
+  })
 
-  expect steps("", existing) == source_last
+  expect steps("", converge_in_turn(versions).saved) == source_last
 }
 
 test "a copy's source is deleted last, though the value that held its id was pointed elsewhere" {
-  existing = applied(`x.a { port = 80 } x.b { port = x.a.port  peer ?= x.a.id }`, "")
+  existing = converge_in_turn([`x.a { port = 80 } x.b { port = x.a.port  peer ?= x.a.id }`]).saved
   expect steps("", existing.replace("peer = @x-1", "peer = 0")) == source_last
 }
 
@@ -206,7 +191,8 @@ test "a copy's source is deleted last after any edits to the other properties" (
   var existing = ""
   for round in rounds {
     copier = "x.b \{ port {sign} x.a.port  {round.extra.line} }"
-    existing = applied(`x.a { port = 80  own = x.a.id }` + copier, existing)
+    declared = declarations.parse(`x.a { port = 80  own = x.a.id }` + copier)
+    existing = converge(declared, existing).saved
     if round.is_pointed_elsewhere and copier.contains("peer ?=") {
       existing = existing.replace("peer = @x-1", "peer = 0")
     }

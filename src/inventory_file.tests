@@ -1,4 +1,5 @@
 import ./declarations
+import ./helpers { mistake }
 
 const sample = """
   last_id 9
@@ -12,11 +13,6 @@ const sample = """
   }
 
   """
-
-fn mistake(source: Str) -> Text {
-  _ = parse(source) catch e { return "{e.line}:{e.column}: {e.message}" }
-  "no mistake"
-}
 
 test "an inventory is written as it was read" {
   expect text(parse(sample)) == sample
@@ -55,8 +51,8 @@ test "the fingerprint depends on the contents alone" {
 }
 
 test "a mistake is reported where it is" {
-  expect mistake("x.a @1 \{}\nx.a @2 \{}") == "2:1: x.a is listed twice"
-  expect mistake("x.a @1 \{}\nx.b @1 \{}") == "2:1: two resources have the id @1"
-  expect mistake(`x.a @1 { p = [@1, @2] }`) == "1:19: no resource has the id @2"
-  expect mistake(`x.a { p = 1 }`) == "1:5: expected an id, as in @server-1"
+  expect mistake(parse, "x.a @1 \{}\nx.a @2 \{}") == "2:1: x.a is listed twice"
+  expect mistake(parse, "x.a @1 \{}\nx.b @1 \{}") == "2:1: two resources have the id @1"
+  expect mistake(parse, `x.a @1 { p = [@1, @2] }`) == "1:19: no resource has the id @2"
+  expect mistake(parse, `x.a { p = 1 }`) == "1:5: expected an id, as in @server-1"
 }

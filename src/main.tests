@@ -9,6 +9,7 @@ const existing: [u8] = embed "../example/site.inventory"
 const fixed_list: [u8] = embed "../example/site.fixed"
 
 const plan_site = "plan site -i inventory -f fixed"
+const apply_input = "apply - -i inventory -f fixed"
 const apply_steps = "apply steps -i inventory -f fixed"
 
 fn with_files(declared: [u8], inventory: [u8], list: [u8], scene: fn()) {
@@ -22,10 +23,26 @@ fn with_files(declared: [u8], inventory: [u8], list: [u8], scene: fn()) {
 
 fn with_example(scene: fn()) { with_files(site, existing, fixed_list, scene) }
 
+fn with_planned_steps(scene: fn()) {
+  with_example(() => {
+    write_file("steps", run_command(plan_site).stdout)
+    scene()
+  })
+}
+
 fn printed(lines: Str) -> CommandResult { CommandResult { stdout: "{lines}\n" } }
 
 fn failed(exit_code: u8, message: Str) -> CommandResult {
   CommandResult { exit_code, stderr: "stepwise: {message}\n" }
+}
+
+// Checks all that's printed by planning, applying and planning again. `fingerprint` is that of the
+// inventory afterward.
+fn check_converges(steps: Str, log: Str, fingerprint: Str) {
+  expect run_command(plan_site) == printed(steps)
+  expect run_command(apply_input, input: steps) == printed(log)
+  expect run_command(plan_site)
+    == printed("# No steps: the inventory is as declared.\nfor inventory {fingerprint}\n\nend")
 }
 
 test "plan prints a script, and leaves the inventory alone" with scenarios {
@@ -300,17 +317,14 @@ test "invisible characters show in a script, which applies and leaves nothing to
 
     end
     """
+  log = """
+    created server.db @server-2
+    deleted server.db @server-1
+    Applied 2 steps.
+    """
 
   with_files(declared, inventory, list, () => {
-    expect run_command(plan_site) == printed(steps)
-    expect run_command("apply - -i inventory -f fixed", input: steps)
-      == printed("created server.db @server-2\ndeleted server.db @server-1\nApplied 2 steps.")
-    expect run_command(plan_site) == printed("""
-      # No steps: the inventory is as declared.
-      for inventory de00b3a58d2818b535a32d0479b5fbab
-
-      end
-      """)
+    check_converges(steps, log, "de00b3a58d2818b535a32d0479b5fbab")
   })
 }
 
@@ -374,20 +388,14 @@ test "renaming takes one step for each resource, and leaves nothing to do" with 
 
     end
     """
+  log = """
+    renamed network.main @network-1 to network.prod
+    renamed server.db @server-3 to server.postgres
+    Applied 2 steps.
+    """
 
   with_files(declared, inventory, fixed_list, () => {
-    expect run_command(plan_site) == printed(steps)
-    expect run_command("apply - -i inventory -f fixed", input: steps) == printed("""
-      renamed network.main @network-1 to network.prod
-      renamed server.db @server-3 to server.postgres
-      Applied 2 steps.
-      """)
-    expect run_command(plan_site) == printed("""
-      # No steps: the inventory is as declared.
-      for inventory 079da4c240f65bc7f92286c820fd9f67
-
-      end
-      """)
+    check_converges(steps, log, "079da4c240f65bc7f92286c820fd9f67")
   })
 }
 
@@ -550,7 +558,7 @@ test "a rename to a name that's taken is refused, though a later step would free
     """
 
   with_files("", two_servers, fixed_list, () => {
-    expect run_command("apply - -i inventory -f fixed", input: steps) == failed(
+    expect run_command(apply_input, input: steps) == failed(
       1,
       "nothing was applied: step 2, rename server.postgres @server-2 to server.old: "
         + "@server-1 has that name already",
@@ -651,21 +659,15 @@ test "a large server that's renamed and replaced doesn't come back small" with s
 
     end
     """
+  log = """
+    renamed server.web @server-1 to server.app
+    created server.app @server-2
+    deleted server.app @server-1
+    Applied 3 steps.
+    """
 
   with_files(declared, inventory, fixed_list, () => {
-    expect run_command(plan_site) == printed(steps)
-    expect run_command("apply - -i inventory -f fixed", input: steps) == printed("""
-      renamed server.web @server-1 to server.app
-      created server.app @server-2
-      deleted server.app @server-1
-      Applied 3 steps.
-      """)
-    expect run_command(plan_site) == printed("""
-      # No steps: the inventory is as declared.
-      for inventory 5c5b459c5131d9ba00262f515a568663
-
-      end
-      """)
+    check_converges(steps, log, "5c5b459c5131d9ba00262f515a568663")
   })
 }
 
@@ -746,22 +748,16 @@ test "a copy is recorded beside its source's id, unless both are set with =" wit
 
     end
     """
+  log = """
+    created server.a @server-1
+    created server.b @server-2
+    created server.c @server-3
+    created server.d @server-4
+    Applied 4 steps.
+    """
 
   with_files(declared, "", fixed_list, () => {
-    expect run_command(plan_site) == printed(steps)
-    expect run_command("apply - -i inventory -f fixed", input: steps) == printed("""
-      created server.a @server-1
-      created server.b @server-2
-      created server.c @server-3
-      created server.d @server-4
-      Applied 4 steps.
-      """)
-    expect run_command(plan_site) == printed("""
-      # No steps: the inventory is as declared.
-      for inventory 32146b533db77d5f46f1d0c167b90be2
-
-      end
-      """)
+    check_converges(steps, log, "32146b533db77d5f46f1d0c167b90be2")
   })
 }
 
@@ -789,13 +785,6 @@ test "a starting value's record stays when another property gets the id" with sc
   })
 }
 
-fn with_planned_steps(scene: fn()) {
-  with_example(() => {
-    write_file("steps", run_command(plan_site).stdout)
-    scene()
-  })
-}
-
 test "a script applies once, and planning again gives no steps" with scenarios {
   with_planned_steps(() => {
     log = "created server.db @server-6\nupdated server.web @server-4\ndeleted server.db @server-3\n"
@@ -812,7 +801,7 @@ test "a script with no steps leaves the inventory's file as it was" with scenari
   with_example(() => {
     write_file("site", "")
     write_file("inventory", "# nothing yet")
-    expect run_command("apply - -i inventory -f fixed", input: run_command(plan_site).stdout)
+    expect run_command(apply_input, input: run_command(plan_site).stdout)
       == CommandResult { stdout: "Applied 0 steps.\n" }
     expect read_file("inventory") == "# nothing yet"
   })
@@ -994,7 +983,7 @@ test "a cycle can't be built once all of its properties are fixed" with scenario
 test "a script is refused once any value in the inventory has changed" with scenarios {
   steps = "for inventory 4c058bf5c95b9700e8ada6a050123b48  delete dns.www @dns-4  end"
   with_files("", chain.replace("10.0.", "10.9."), fixed_list, () => {
-    expect run_command("apply - -i inventory -f fixed", input: steps) == failed(
+    expect run_command(apply_input, input: steps) == failed(
       1,
       "nothing was applied: the inventory isn't the one that this script was planned for, so plan again",
     )
@@ -1010,7 +999,7 @@ test "a script can't delete a resource from the middle of a chain" with scenario
     """
 
   with_files("", chain, fixed_list, () => {
-    expect run_command("apply - -i inventory -f fixed", input: steps) == failed(
+    expect run_command(apply_input, input: steps) == failed(
       1,
       "nothing was applied: step 2, delete subnet.apps @subnet-2: "
         + "server.web @server-3 still refers to it",
@@ -1023,8 +1012,7 @@ test "both commands say so if the inventory has run out of ids" with scenarios {
   message = "the inventory's last_id is too large to make another id"
   with_files("", "last_id {Int.max_value()}", fixed_list, () => {
     steps = run_command(plan_site).stdout.replace("\nend\n", `create x.a {} end`)
-    expect run_command("apply - -i inventory -f fixed", input: steps)
-      == failed(1, "nothing was applied: {message}")
+    expect run_command(apply_input, input: steps) == failed(1, "nothing was applied: {message}")
 
     write_file("site", `x.a {}`)
     expect run_command(plan_site) == failed(1, message)

@@ -1,8 +1,8 @@
 // A script or an inventory that doesn't read back stops the program, so these tests look for one.
 // They use any text and any number, and names that could be taken for something else.
-import ./compiler
 import ./declarations { Declarations }
 import ./fixed
+import ./helpers { converge }
 import ./inventory_file
 import ./runner
 import ./script
@@ -83,13 +83,8 @@ test "any site can be changed to any other, and then needs no steps" (
   to: Site,
   last_number: i8,
 ) {
-  contents = as_inventory(from, last_number)
-  list = fixed.parse("")
-  declared = Declarations { layout: layout_of(to) }
-  text = compiler.compile(declared, inventory_file.parse(contents), list)
-  after = inventory_file.parse(runner.apply_to_file(script.parse(text), contents, list).contents)
-  expect after.layout() == layout_of(to)
-  expect script.parse(compiler.compile(declared, after, list)).steps.is_empty()
+  done = converge(Declarations { layout: layout_of(to) }, as_inventory(from, last_number))
+  expect inventory_file.parse(done.saved).layout() == layout_of(to)
 }
 
 // Reads a file of any of the three kinds, and writes out what it holds.
@@ -149,10 +144,9 @@ test "an invisible character is escaped wherever a value is written, and is read
   existing = `x.a @a { image = "1~"  note = "~" } x.b @b { url = ["~"]  ttl = "é~" }`
   wanted = declarations.parse(declared.replace("~", each(char, escape)))
   contents = existing.replace("~", each(char, escape))
-  list = fixed.parse("x.image")
 
-  text = compiler.compile(wanted, inventory_file.parse(contents), list)
-  expect property_lines(text)
+  done = converge(wanted, contents, "x.image")
+  expect property_lines(done.script)
     == [
       `image = "2~"  # was "1~"`,
       `# no note (was "~")`,
@@ -160,9 +154,9 @@ test "an invisible character is escaped wherever a value is written, and is read
       `ttl = unset  # was "é~"`,
     ].map(line => line.replace("~", escape))
 
-  steps = script.parse(text.replace(escape, each(char, escape)))
-  saved = runner.apply_to_file(steps, contents, list).contents
-  expect property_lines(saved)
+  expect property_lines(done.saved)
     == [`image = "2~"`, `url = ["~${@x-1}\\~"]`].map(line => line.replace("~", escape))
-  expect compiler.compile(wanted, inventory_file.parse(saved), list).starts_with("# No steps")
+
+  unescaped = script.parse(done.script.replace(escape, char))
+  expect runner.apply_to_file(unescaped, contents, fixed.parse("x.image")).contents == done.saved
 }

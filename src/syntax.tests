@@ -1,3 +1,5 @@
+import ./helpers { mistake }
+
 fn parse(text: Str) -> Properties<Id> {
   var input = start(text)
   properties = read_properties(edit input, (edit rest) => read_id(edit rest))
@@ -6,11 +8,6 @@ fn parse(text: Str) -> Properties<Id> {
 }
 
 fn reprinted(value: Str) -> Text { value_text(parse("\{ a = {value} }")["a"]) }
-
-fn mistake(text: Str) -> Text {
-  _ = parse(text) catch e { return "{e.line}:{e.column}: {e.message}" }
-  "no mistake"
-}
 
 test "each kind of value is printed as it was written" {
   value = each(
@@ -50,17 +47,17 @@ test "any text reads back, with a link on either side" (texts: List<Text?>) {
 }
 
 test "a mistake is reported where it is" {
-  expect mistake("\{\n a = 1\n a = 2 }") == "3:2: a is set twice"
-  expect mistake(`{ id = 1 }`) == "1:3: id can't be set: it's given at creation"
-  expect mistake("\{ a = \"b\n\" }") == "1:9: this text has no closing quote"
-  expect mistake(`{ a = [[1]] }`) == "1:8: a list can't hold another list"
-  expect mistake(`{ a = [1 2] }`) == "1:10: expected a comma or the ] that ends the list"
-  expect mistake(`{ a = 1`) == "1:8: expected a property's name or the } that ends the block"
-  expect mistake("\{ a = {each("1.5", "0.5", "0x1f", "10GB", "9223372036854775808")} }")
+  expect mistake(parse, "\{\n a = 1\n a = 2 }") == "3:2: a is set twice"
+  expect mistake(parse, `{ id = 1 }`) == "1:3: id can't be set: it's given at creation"
+  expect mistake(parse, "\{ a = \"b\n\" }") == "1:9: this text has no closing quote"
+  expect mistake(parse, `{ a = [[1]] }`) == "1:8: a list can't hold another list"
+  expect mistake(parse, `{ a = [1 2] }`) == "1:10: expected a comma or the ] that ends the list"
+  expect mistake(parse, `{ a = 1`) == "1:8: expected a property's name or the } that ends the block"
+  expect mistake(parse, "\{ a = {each("1.5", "0.5", "0x1f", "10GB", "9223372036854775808")} }")
     == "1:7: expected a 64-bit whole number (text goes in quotes)"
-  expect mistake("\{ a = {each("01", "-00", "09223372036854775808")} }")
+  expect mistake(parse, "\{ a = {each("01", "-00", "09223372036854775808")} }")
     == "1:7: a number can't have a leading zero: quote it, or drop the zero"
-  expect mistake(each(`{ a = "\q" }`, `{ a = "\u{d800}" }`))
+  expect mistake(parse, each(`{ a = "\q" }`, `{ a = "\u{d800}" }`))
     == `1:9: expected n, t, ", \, $ or u{hex} after the backslash`
 }
 
