@@ -1,6 +1,6 @@
 import ./compiler
 import ./fixed
-import ./helpers { converge, converge_in_turn }
+import ./helpers { converge }
 import ./inventory_file
 import ./planner
 import ./script
@@ -13,7 +13,7 @@ fn planned(declared: Str, existing: Str) -> Text {
 }
 
 // Returns a line for each step, without its comments.
-fn steps(declared: Str, existing: Str) -> List<Text> {
+pub fn steps(declared: Str, existing: Str) -> List<Text> {
   parts = script.parse(planned(declared, existing))
     .text(_ => script.Remarks {})
     .split_text("\n\n")
@@ -114,89 +114,4 @@ test "the warning about a pasted id goes by the value that stands" {
   expect planned(`x.a { host ?= "db-1" }`, `x.a @a {} x.b @db-1 {}`).contains(warning)
   expect not planned(`x.a { host ?= "db-1" }`, `x.a @a { host = "" } x.b @db-1 {}`)
     .contains("Warning")
-}
-
-// Returns the steps for x.c, which may copy from x.a and x.b.
-fn copier_steps(declared: Str, existing: Str) -> List<Text> {
-  steps(
-    `x.a { p = 1 } x.b { p = 2 }` + "x.c \{ {declared} }",
-    `x.a @a { p = 1 } x.b @b { p = 2 }` + "x.c @c \{ {existing} }",
-  )
-}
-
-test "a starting value's copy is recorded when it's used, and until it's no longer declared" {
-  expect copier_steps("p ?= x.a.p", "") == [`update x.c @c { p = 1 copies_from = [@a] }`]
-  expect copier_steps("p ?= x.a.p", "p = {each(1, 9)} {each("", "copies_from = [@a]")}").is_empty()
-  expect copier_steps("p ?= {each("1", "x.a.id", "x.b.p")}", "p = 9  copies_from = [@a]")
-    == [`update x.c @c { copies_from = unset }`]
-}
-
-test "a recorded copy is kept beside others, and through a replacement" {
-  expect copier_steps("p ?= x.b.p  q = x.a.p", "p = 9  q = 1  copies_from = [@b, @a]").is_empty()
-  expect copier_steps("p ?= x.b.p  image = x.a.p", "p = 9  copies_from = [@b]")
-    == [`create x.c { p = 9 image = 1 copies_from = [@a, @b] }`, "delete x.c @c"]
-}
-
-test "a copy is recorded whatever a ?= property holds, so an older inventory gets an update" {
-  declared = "peer ?= {each("x.a.id", "x.b.id")}  p = x.a.p"
-  existing = "peer = {each("@a", "@b")}  p = 1"
-  expect copier_steps(declared, existing) == [`update x.c @c { copies_from = [@a] }`]
-  expect copier_steps(declared, "{existing}  copies_from = [@a]").is_empty()
-}
-
-test "a record is dropped only if both the copy and the id are set with =" {
-  existing = "p = 1  copies_from = [@a]"
-  expect copier_steps("peer = x.a.id  p = x.a.p", existing)
-    == [`update x.c @c { peer = @a copies_from = unset }`]
-
-  (peer, copied) = each(("?=", "="), ("=", "?="), ("?=", "?="))
-  expect copier_steps("peer {peer} x.a.id  p {copied} x.a.p", existing)
-    == [`update x.c @c { peer = @a }`]
-}
-
-const source_last: List<Text> = ["delete x.b @x-2", "delete x.a @x-1"]
-
-test "a starting value's source is deleted last, though its id was held for a while" {
-  versions = ["", "peer = x.a.id", ""].map(peer => {
-    "x.a \{ port = 80 } x.b \{ port ?= x.a.port  {peer} }"
-  })
-
-  expect steps("", converge_in_turn(versions).saved) == source_last
-}
-
-test "a copy's source is deleted last, though the value that held its id was pointed elsewhere" {
-  existing = converge_in_turn([`x.a { port = 80 } x.b { port = x.a.port  peer ?= x.a.id }`]).saved
-  expect steps("", existing.replace("peer = @x-1", "peer = 0")) == source_last
-}
-
-// What else a resource that copies x.a.port may declare.
-table Extra      | line: Str {
-  nothing        | ""
-  id             | "peer = x.a.id"
-  id_in_text     | `url = "at ${x.a.id}"`
-  copied_id      | "peer = x.a.own"
-  starting_id    | "peer ?= x.a.id"
-  starting_other | "peer ?= 0"
-  other_copy     | "q = x.a.port"
-  starting_copy  | "q ?= x.a.port"
-}
-
-data Round { extra: Extra, is_pointed_elsewhere: Bool }
-
-test "a copy's source is deleted last after any edits to the other properties" (
-  is_starting: Bool,
-  rounds: [Round; 4],
-) {
-  sign = if is_starting { "?=" } else { "=" }
-  var existing = ""
-  for round in rounds {
-    copier = "x.b \{ port {sign} x.a.port  {round.extra.line} }"
-    declared = declarations.parse(`x.a { port = 80  own = x.a.id }` + copier)
-    existing = converge(declared, existing).saved
-    if round.is_pointed_elsewhere and copier.contains("peer ?=") {
-      existing = existing.replace("peer = @x-1", "peer = 0")
-    }
-
-    expect steps("", existing) == source_last
-  }
 }

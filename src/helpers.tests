@@ -7,19 +7,19 @@ import ./inventory_file
 import ./runner
 import ./script
 
+pub const network_entries = "network.cidr subnet.network"
+
 // Returns the mistake that `parse` finds in the text, after its line and column.
 pub fn mistake<T: Owned>(parse: fn(Str) -> T fails scan.ParseError, text: Str) -> Text {
   _ = parse(text) catch e { return "{e.line}:{e.column}: {e.message}" }
   "no mistake"
 }
 
-// Returns the script for these declarations, this inventory and these fixed entries.
-pub fn script_for(declared: Str, existing: Str, entries: Str = "") -> Text {
-  compiler.compile(
-    declarations.parse(declared),
-    inventory_file.parse(existing),
-    fixed.parse(entries),
-  )
+// Returns the script without its fingerprint's line. `entries` is the fixed list.
+pub fn compiled(declared: Str, existing: Str, entries: Str = network_entries) -> Text {
+  list = fixed.parse(entries)
+  text = compiler.compile(declarations.parse(declared), inventory_file.parse(existing), list)
+  text.lines().filter(line => not line.starts_with("for inventory")).join("\n")
 }
 
 // A script, the log of applying it, and the inventory's file afterward.
