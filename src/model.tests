@@ -1,13 +1,14 @@
 // Runs histories of edits through the compiler, and judges each script against a slow model that's
 // written from SPEC.md. The model keeps values as plain text, and finds references by searching it.
 import ./compiler
-import ./declarations
-import ./fixed
+import ./declarations { Declarations }
+import ./fixed { Fixed }
+import ./inventory { Inventory }
 import ./inventory_file
 import ./planner
 import ./renames
 import ./runner
-import ./script { Step }
+import ./script { Script, Step }
 import ./goal
 import ./syntax
 
@@ -467,36 +468,39 @@ fn misspelling_warnings(world: World, cloud: Cloud, ids: [Text], steps: [Step]) 
   lines.sorted()
 }
 
-fn check_change(world: World, edit cloud: Cloud, namings: Namings = no_was) {
-  cloud.backdate(namings)
-  wanted = declarations.parse(world.source(namings))
-  list = fixed.parse(world.fixed_list().join("\n"))
-  before = inventory_file.parse(cloud.text())
+// What the model expects of a plan that isn't refused.
+data Forecast {
+  rename_steps: List<Text>,
+  renamed: Cloud,
+  survivors: List<Text>,  // As `surviving_ids` gives them.
+}
 
-  var renamed = copy cloud, first_steps = List<Text>()
+type Refusal = ambiguous | still_held | impossible | also_replaced(message_start: Text)
+
+// Makes the renames that are due, and returns their steps.
+fn Cloud.rename_all(edit self, world: World, namings: Namings) -> List<Text> {
+  original = copy self
+  var steps = List<Text>()
   for node in world.nodes().sorted_by(node => address_of(node)) {
-    found = cloud.found(node, world, namings)
-    if found.size > 1 {
-      expect compiler.compile(wanted, before, list) fails renames.Ambiguous { .. }
-      return
-    }
-
-    if found.first() is some(id) and cloud.things[id].address != address_of(node) {
-      first_steps.push("rename {cloud.things[id].address} {id} to {address_of(node)}")
-      renamed.things[id].address = address_of(node)
+    found = original.found(node, world, namings)
+    if found.size > 1 { fail Refusal.ambiguous }
+    if found.first() is some(id) and original.things[id].address != address_of(node) {
+      steps.push("rename {original.things[id].address} {id} to {address_of(node)}")
+      @things[id].address = address_of(node)
     }
   }
 
-  if is_still_held(world, renamed) {
-    expect compiler.compile(wanted, before, list) fails goal.StillHeld { .. }
-    return
-  }
+  steps
+}
+
+// Fails with the first refusal that applies.
+fn forecast_of(world: World, cloud: Cloud, namings: Namings) -> Forecast {
+  var renamed = copy cloud
+  rename_steps = renamed.rename_all(world, namings)
+  if is_still_held(world, renamed) { fail Refusal.still_held }
 
   survivors = surviving_ids(world, renamed)
-  if is_impossible(world, renamed, survivors) {
-    expect compiler.compile(wanted, before, list) fails planner.Impossible(_)
-    return
-  }
+  if is_impossible(world, renamed, survivors) { fail Refusal.impossible }
 
   // Nothing is both renamed from a name that's declared again, and replaced.
   for node in world.nodes().sorted_by(node => address_of(node)) {
@@ -504,41 +508,84 @@ fn check_change(world: World, edit cloud: Cloud, namings: Namings = no_was) {
     from = cloud.things.get(id)?.address else continue
     is_declared_again = world.nodes().any(other => other != node and address_of(other) == from)
     if is_declared_again and survivors[node] != id {
-      answer = compiler.compile(wanted, before, list) catch refusal { "{refusal}" }
-      expect answer.starts_with("{from} {id} would be renamed to {address_of(node)} ")
-      return
+      fail Refusal.also_replaced("{from} {id} would be renamed to {address_of(node)} ")
     }
   }
 
-  text = compiler.compile(wanted, before, list)
-  expect text.starts_with(summary(world, renamed, survivors, first_steps.size))
+  Forecast { rename_steps, renamed, survivors }
+}
 
-  planned = script.parse(text)
-  expect planned.steps.first_items(first_steps.size).map(step => step.heading()) == first_steps
+// A plan's three files, as the program reads them.
+data Files { wanted: Declarations, before: Inventory, list: Fixed }
+
+fn files_of(world: World, cloud: Cloud, namings: Namings) -> Files {
+  Files {
+    wanted: declarations.parse(world.source(namings)),
+    before: inventory_file.parse(cloud.text()),
+    list: fixed.parse(world.fixed_list().join("\n")),
+  }
+}
+
+fn Files.compile(self) -> Text { compiler.compile(@wanted, @before, @list) }
+
+fn check_refusal(files: Files, expected: Refusal) {
+  match expected {
+    :ambiguous => { expect files.compile() fails renames.Ambiguous { .. } }
+    :still_held => { expect files.compile() fails goal.StillHeld { .. } }
+    :impossible => { expect files.compile() fails planner.Impossible(_) }
+    :also_replaced(message_start) => {
+      answer = files.compile() catch refusal { "{refusal}" }
+      expect answer.starts_with(message_start)
+    }
+  }
+}
+
+// Checks the summary, the warnings and the renames, which a script begins with.
+fn check_beginning(text: Str, steps: [Step], world: World, forecast: Forecast) {
+  Forecast { rename_steps, renamed, survivors } = forecast
+  expect text.starts_with(summary(world, renamed, survivors, rename_steps.size))
   expect text.lines().filter(line => line.contains("fixed list")).join("\n")
-    == misspelling_warnings(world, renamed, survivors, planned.steps).join("\n")
-  cloud.run(planned.steps, world)
+    == misspelling_warnings(world, renamed, survivors, steps).join("\n")
+  expect steps.first_items(rename_steps.size).map(step => step.heading()) == rename_steps
+}
 
-  // Exactly the resources that could survive did, and everything is as declared.
-  ids = List.filled_by(node_count, node => cloud.id_of(node))
-  expect cloud.things.size == world.nodes().size
+// Exactly the resources that could survive did, and everything is as declared.
+fn check_outcome(after: Cloud, world: World, forecast: Forecast) {
+  ids = List.filled_by(node_count, node => after.id_of(node))
+  expect after.things.size == world.nodes().size
   for node in world.nodes() {
-    expect survivors[node]
-      == if before.resources.any((id, _) => "{id}" == ids[node]) {
-        ids[node]
-      } else {
-        "unknown{node}"
-      }
-
-    expect cloud.things[ids[node]].properties == renamed.expected(node, world, ids).properties
+    id = ids[node]
+    expect forecast.survivors[node]
+      == if forecast.renamed.things.has(id) { id } else { "unknown{node}" }
+    expect after.things[id].properties == forecast.renamed.expected(node, world, ids).properties
   }
+}
 
-  after = runner.apply(planned, before, list).inventory
-  expect after.resources == inventory_file.parse(cloud.text()).resources
+// The program applies the script as the model did, and then has nothing to do, with `was` or
+// without.
+fn check_apply(planned: Script, files: Files, world: World, expected: Cloud) {
+  after = runner.apply(planned, files.before, files.list).inventory
+  expect after.resources == inventory_file.parse(expected.text()).resources
   saved = inventory_file.parse(inventory_file.text(after))
-  for again in [wanted, declarations.parse(world.source(no_was))] {
-    expect script.parse(compiler.compile(again, saved, list)).steps.is_empty()
+  for again in [files.wanted, declarations.parse(world.source(no_was))] {
+    expect script.parse(compiler.compile(again, saved, files.list)).steps.is_empty()
   }
+}
+
+// Plans one change, and makes it in the cloud unless it's refused.
+fn check_change(world: World, edit cloud: Cloud, namings: Namings = no_was) {
+  cloud.backdate(namings)
+  files = files_of(world, cloud, namings)
+  forecast = forecast_of(world, cloud, namings) catch refusal {
+    return check_refusal(files, refusal)
+  }
+
+  text = files.compile()
+  planned = script.parse(text)
+  check_beginning(text, planned.steps, world, forecast)
+  cloud.run(planned.steps, world)
+  check_outcome(cloud, world, forecast)
+  check_apply(planned, files, world, cloud)
 }
 
 // Sets or removes a property without a plan. The value may hold the id of any node that exists.
@@ -594,7 +641,7 @@ test "every script in a history keeps the rules" (first: World, rounds: [[Edit; 
   check_history(World { ..first, starts: no_starts }, rounds, [no_was; 4])
 }
 
-test "so does every script in a history with renames" (
+test "every script in a history with renames keeps the rules" (
   first: World,
   rounds: [[Edit; 2]; 4],
   namings: [Namings; 4],
@@ -602,7 +649,7 @@ test "so does every script in a history with renames" (
   check_history(World { ..first, starts: no_starts }, rounds, namings)
 }
 
-test "and in a history with starting values, and changes that are made elsewhere" (
+test "every script in a history with starting values and outside changes keeps the rules" (
   first: World,
   rounds: [[Edit; 2]; 4],
   namings: [Namings; 4],
@@ -615,7 +662,7 @@ test "and in a history with starting values, and changes that are made elsewhere
 }
 
 // A history seldom comes to this.
-test "and in a rename from names that are declared again" (world: World) {
+test "a plan that renames from names that are declared again keeps the rules" (world: World) {
   var cloud = Cloud {}
   first = World { ..world, is_dropped: [true, true, false, false] }
   check_change(World { ..first, is_fixed: [[false; property_count]; 2] }, edit cloud)
@@ -637,9 +684,8 @@ test "if only names change, there are only renames, which keep every id and prop
 
   cloud.backdate(namings)
 
-  list = fixed.parse(world.fixed_list().join("\n"))
-  before = inventory_file.parse(cloud.text())
-  planned = script.parse(compiler.compile(declarations.parse(world.source(namings)), before, list))
+  Files { wanted, before, list } = files_of(world, cloud, namings)
+  planned = script.parse(compiler.compile(wanted, before, list))
   expect planned.steps.all(step => step is :rename(_, _, _))
   expect planned.steps.size == world.nodes().count(node => is_renamed[node])
 
