@@ -87,7 +87,8 @@ fn read_back(text: Str, plan: Plan) -> Script? {
   printed
 }
 
-// Returns whether the script is accepted and leads to what was declared.
+// Returns whether the script is accepted and leads to what was declared. Running out of ids isn't
+// a bug in the plan, so that failure passes on to the user.
 fn rehearse(printed: Script, wanted: Layout, before: Inventory, fixed: Fixed) -> Bool {
   claim if printed.only_renames() { succeeds }
   claim if succeeds and result {
@@ -95,11 +96,7 @@ fn rehearse(printed: Script, wanted: Layout, before: Inventory, fixed: Fixed) ->
       and are_as_declared(wanted, outcome.inventory.resources)
   }
 
-  outcome = runner.apply(printed, before, fixed) catch rejection {
-    if rejection is :out_of_ids { fail rejection }
-    return false
-  }
-
+  outcome = runner.apply(printed, before, fixed) catch runner.Rejection(_) { return false }
   matches(wanted, outcome.inventory.layout())
 }
 

@@ -1,7 +1,7 @@
 import ./helpers { compiled }
 
 test "running out of ids is a failure, and not a bug" {
-  expect compiled(`x.a {}`, "last_id {Int.max_value()}") fails runner.Rejection.out_of_ids
+  expect compiled(`x.a {}`, "last_id {Int.max_value()}") fails inventory.OutOfIds {}
 }
 
 test "a rehearsal notices a script that's refused, wrong or incomplete" {

@@ -15,7 +15,13 @@ pub type Refusal =
   | fixed_property(Text)
   | other_kind
   | name_taken(by: Id)
-  | out_of_ids
+
+// This isn't a Refusal, since it's no fault of the step: even a correct plan can meet it.
+pub data OutOfIds {}
+
+pub OutOfIds is Shown {
+  fn text(self) -> Text { "the inventory's last_id is too large to make another id" }
+}
 
 // For each resource, the ones that refer to it.
 type Referrers = Map<Id, Set<Id>>
@@ -164,7 +170,7 @@ pub fn Inventory.create(edit self, take resource: Resource) -> Id {
   targets = links_in(resource.properties)
   check_exist(@resources, targets)
   loop {
-    @last_number = @last_number.checked_add(1) else fail Refusal.out_of_ids
+    @last_number = @last_number.checked_add(1) else fail OutOfIds {}
     id = Id { word: "{resource.address.kind}-{@last_number}" }
     if @resources.has(id) { continue }
 

@@ -51,5 +51,5 @@ test "an id isn't given out twice" {
   expect id.word == "node-2" and inventory.create(node([])).word == "node-3"
 
   var full = Inventory(Map(), Int.max_value())
-  expect full.create(node([])) fails :out_of_ids
+  expect full.create(node([])) fails OutOfIds {}
 }

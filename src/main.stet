@@ -6,6 +6,7 @@ import system
 import ./compiler
 import ./declarations
 import ./fixed
+import ./inventory { OutOfIds }
 import ./inventory_file
 import ./runner
 import ./script
@@ -110,8 +111,13 @@ fn apply(source: cli.FileOrDash, sources: Sources) {
       sources.inventory.text(),
       saved,
       text => runner.apply_to_file(steps, text, list),
-    ) catch runner.Rejection(e) {
-      fail Failure { trouble: :refused, message: "nothing was applied: {e}" }
+    ) catch e {
+      match e {
+        Failure(mistake) => fail mistake
+        runner.Rejection(_) | OutOfIds(_) => {
+          fail Failure { trouble: :refused, message: "nothing was applied: {e}" }
+        }
+      }
     }
 
     log = take applied.log

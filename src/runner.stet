@@ -1,22 +1,18 @@
 // Applies a script to an inventory, filling in each placeholder as its resource is created.
 import ./fixed { Fixed }
-import ./inventory { Inventory, Resource, Resources, has_unique_addresses, is_at }
+import ./inventory {
+  Inventory, OutOfIds, Refusal, Resource, Resources, has_unique_addresses, is_at,
+}
 import ./inventory_file
 import ./meaning { State }
 import ./script { Changes, Handle, Script, Step }
 import ./values { Address, Id, Properties, Value }
 
-type Problem =
-  | not_created_yet(Address)
-  | created_twice
-  | other_resource(actual: Address)
-  | refused(inventory.Refusal)
+// A mistake in the names that a step uses. The inventory finds the other kinds, as a Refusal.
+type Problem = not_created_yet(Address) | created_twice | other_resource(actual: Address)
 
-pub type Rejection =
-  | stale
-  | out_of_ids
-  | bad_step(number: Int, message: Text)
-  | shared_address(Address)
+// What's wrong with a script.
+pub type Rejection = stale | bad_step(number: Int, message: Text) | shared_address(Address)
 
 // The log has a line for each step, with its real id. `states` has the start, and what each step
 // left.
@@ -31,7 +27,7 @@ pub fn apply(script: Script, take before: Inventory, fixed: Fixed) -> Outcome {
   claim if succeeds { script.fingerprint == inventory_file.fingerprint(before) }
   claim if succeeds { has_unique_addresses(result.inventory.resources) }
   claim if succeeds { result.inventory.last_number >= before.last_number }
-  claim if script.only_renames() { never fails :out_of_ids }
+  claim if script.only_renames() { never fails OutOfIds }
   claim if succeeds and script.steps.is_empty() { identical(result.inventory, before) }
 
   // Every step is carried out, in order, and nothing else is done.
@@ -52,13 +48,13 @@ pub fn apply(script: Script, take before: Inventory, fixed: Fixed) -> Outcome {
     invariant run.inventory.last_number >= (old before).last_number
 
     line = run.perform(step, fixed) catch failure {
-      problem = match failure {
-        Problem(problem) => problem
-        inventory.Refusal(refusal) => Problem.refused(refusal)
+      reason = match failure {
+        Problem(problem) => problem.text()
+        Refusal(refusal) => run.describe(refusal)
+        OutOfIds(out_of_ids) => fail out_of_ids
       }
 
-      if problem is :refused(:out_of_ids) { fail Rejection.out_of_ids }
-      fail Rejection.bad_step(at + 1, "{step.heading()}: {run.describe(problem)}")
+      fail Rejection.bad_step(at + 1, "{step.heading()}: {reason}")
     }
 
     log.push(line)
@@ -111,9 +107,7 @@ fn check_addresses(resources: Resources) {
 
 fn Run.perform(edit self, step: Step, fixed: Fixed) -> Text {
   claim if succeeds { (old self).state().leads_to(@state(), step, fixed) }
-  claim if step is :rename(_, _, _) {
-    not fails inventory.Refusal.out_of_ids and not fails Problem.refused(:out_of_ids)
-  }
+  claim if step is :rename(_, _, _) { never fails OutOfIds }
 
   match step {
     :create(address, properties) => {
@@ -169,7 +163,7 @@ fn Run.filled_properties(self, properties: Properties<Handle>) -> Properties<Id>
 
 // A reviewer goes by the address, so a step mustn't name one resource and act on another.
 fn Run.check_address(self, id: Id, address: Address) {
-  resource = @inventory.resources.get(id) else fail Problem.refused(:missing(id))
+  resource = @inventory.resources.get(id) else fail Refusal.missing(id)
   if resource.address != address { fail Problem.other_resource(resource.address) }
 }
 
@@ -199,17 +193,23 @@ fn Run.changed_properties(self, id: Id, changes: Changes) -> Properties<Id> {
   properties
 }
 
-fn Run.describe(self, problem: Problem) -> Text {
-  match problem {
-    :not_created_yet(address) => "no earlier step creates {address}"
-    :created_twice => "an earlier step has created it"
-    :other_resource(actual) => "that id belongs to {actual}"
-    :refused(:missing(id)) => "no resource has the id {id}"
-    :refused(:still_referred_to(id)) => "{@inventory.resources[id].address} {id} still refers to it"
-    :refused(:fixed_property(name)) => "{name} can't be changed in place"
-    :refused(:other_kind) => "a resource's kind can't be changed"
-    :refused(:name_taken(id)) => "{id} has that name already"
-    :refused(:out_of_ids) => Rejection.out_of_ids.text()
+fn Run.describe(self, refusal: Refusal) -> Text {
+  match refusal {
+    :missing(id) => "no resource has the id {id}"
+    :still_referred_to(id) => "{@inventory.resources[id].address} {id} still refers to it"
+    :fixed_property(name) => "{name} can't be changed in place"
+    :other_kind => "a resource's kind can't be changed"
+    :name_taken(id) => "{id} has that name already"
+  }
+}
+
+Problem is Shown {
+  fn text(self) -> Text {
+    match self {
+      :not_created_yet(address) => "no earlier step creates {address}"
+      :created_twice => "an earlier step has created it"
+      :other_resource(actual) => "that id belongs to {actual}"
+    }
   }
 }
 
@@ -217,7 +217,6 @@ pub Rejection is Shown {
   fn text(self) -> Text {
     match self {
       :stale => "the inventory isn't the one that this script was planned for, so plan again"
-      :out_of_ids => "the inventory's last_id is too large to make another id"
       :bad_step(number, message) => "step {number}, {message}"
       :shared_address(address) => "the script would leave two resources named {address}"
     }
