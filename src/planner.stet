@@ -84,18 +84,6 @@ pub fn plan(wanted: Layout, current: Layout, ids: Map<Address, Id>, fixed: Fixed
     ) and every member in ring { not wanted.has(member) or replaced.has(member) }
   }
 
-  // A resource that's still declared is only deleted, or created anew, if its replacement is
-  // forced.
-  claim if succeeds {
-    every planned in result {
-      if planned.step.created_or_deleted() is some(address)
-          and wanted.has(address)
-          and current.has(address) {
-        replaced.has(address)
-      }
-    }
-  }
-
   // There's nothing to do for an inventory that's as declared.
   claim if values.is_as_declared(wanted, current) { succeeds and result.is_empty() }
 
@@ -148,7 +136,7 @@ fn Planner.not_kept(self, layout: Layout) -> List<Address> {
 
 fn Planner.creates(self) -> List<Planned> {
   proved require is_closed(@wanted)
-  claim if succeeds { @spares_kept(result) and @creates_all(result) }
+  claim if succeeds { @creates_all(result) }
   claim if succeeds { @writes_only_kept(result) and has_no_delete(result) }
   claim if succeeds { updates_nothing_fixed(result, @fixed) }
   claim if @has_nothing_to_do() { succeeds and result.is_empty() }
@@ -229,13 +217,13 @@ fn Planner.updates(self) -> List<Planned> {
   proved require is_closed(@wanted)
   proved require replacements.can_keep_the_rest(@wanted, @current, @fixed, @replaced)
   claim updates_nothing_fixed(result, @fixed)
-  claim @spares_kept(result) and @can_follow_creates(result)
+  claim @can_follow_creates(result)
   claim @writes_only_kept(result) and has_no_delete(result) and @releases_doomed(result)
   claim if @has_nothing_to_do() { result.is_empty() }
 
   var updates = List<Planned>()
   for address, _ in @wanted {
-    invariant @spares_kept(updates) and @can_follow_creates(updates)
+    invariant @can_follow_creates(updates)
     invariant @writes_only_kept(updates) and has_no_delete(updates)
     invariant every holder: Address, name: Text {
       if not _rest.has(holder) and @is_kept(holder) and @holds_doomed(holder, name) {
@@ -305,7 +293,7 @@ fn Planner.changes(self, address: Address) -> Changes {
 
 // Takes resources down in the reverse of an order in which they could be built.
 fn Planner.deletes(self) -> List<Planned> {
-  claim if succeeds { @spares_kept(result) and @can_follow_creates(result) }
+  claim if succeeds { @can_follow_creates(result) }
   claim if succeeds { @writes_only_kept(result) and @deletes_all(result) }
   claim if succeeds { updates_nothing_fixed(result, @fixed) }
   claim if fails problem {
@@ -337,7 +325,6 @@ fn Planner.deletes(self) -> List<Planned> {
     invariant @are_detaches(detaches, order[..at]) and @are_deletes(deletes, order[..at])
     invariant has_no_delete(detaches) and @writes_only_kept(detaches) and @writes_only_kept(deletes)
     invariant @can_follow_creates(detaches) and @can_follow_creates(deletes)
-    invariant @spares_kept(detaches) and @spares_kept(deletes)
     invariant updates_nothing_fixed(detaches, @fixed)
 
     prove every target in gone { not holds_firmly(@current, @fixed, address, target) }

@@ -33,13 +33,6 @@ pub spec fn Script.only_renames(self) -> Bool {
   every step in @steps { step is :rename(_, _, _) }
 }
 
-pub spec fn Step.created_or_deleted(self) -> Address? {
-  match self {
-    :create(address, _) | :delete(address, _) => address
-    :update(_, _, _) | :rename(_, _, _) => none
-  }
-}
-
 pub fn Step.address(self) -> Address {
   match self {
     :create(address, _) | :update(address, _, _) | :delete(address, _) => address

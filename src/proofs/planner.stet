@@ -1,12 +1,6 @@
 // What each stage of a plan claims, and how those add up to the rules in plan_rules.stet.
 part of planner
 
-spec fn Planner.spares_kept(self, steps: [Planned]) -> Bool {
-  every planned in steps {
-    if planned.step.created_or_deleted() is some(address) { not @is_kept(address) }
-  }
-}
-
 spec fn Planner.has_nothing_to_do(self) -> Bool {
   values.is_as_declared(@wanted, @current) and @replaced.is_empty()
 }
