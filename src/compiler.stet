@@ -107,7 +107,7 @@ fn matches(wanted: Layout, current: Layout) -> Bool {
     current.get(address) is some(before)
       and before.all((name, _) => after.has(name))
       and after.all((name, value) => {
-        before.get(name) is some(previous) and not values.is_change(name, previous, value)
+        before.get(name) is some(previous) and not values.differ(name, previous, value)
       })
   })
 }

@@ -272,8 +272,8 @@ fn Planner.changes(self, address: Address) -> Changes {
       value.mentions(target) == holds(@wanted, address, name, target)
     }
 
-    is_changed = not before.has(name) or values.is_change(name, before[name], value)
-    if is_changed or value.links().any(target => @replaced.has(target)) {
+    is_different = not before.has(name) or values.differ(name, before[name], value)
+    if is_different or value.links().any(target => @replaced.has(target)) {
       changes[name] = :set(@with_handles(value))
     }
   }

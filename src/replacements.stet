@@ -27,7 +27,7 @@ spec fn is_tied(wanted: Layout, current: Layout, fixed: Fixed, tie: Tie) -> Bool
     and holds_fixed_id(wanted[tie.holder], fixed, tie)
 }
 
-spec fn is_changed(
+spec fn changes_fixed_property(
   wanted: Layout,
   current: Layout,
   fixed: Fixed,
@@ -46,7 +46,7 @@ spec fn are_forced(wanted: Layout, current: Layout, fixed: Fixed, found: Replace
     holder = found.key_at(at)
     property = found.value_at(at).property
     match found.value_at(at).cause {
-      :changes => is_changed(wanted, current, fixed, holder, property)
+      :changes => changes_fixed_property(wanted, current, fixed, holder, property)
       :needs_new_id(target) => is_tied(wanted, current, fixed, Tie { holder, property, target })
         and found.position(target) is some(earlier)
         and earlier < at
@@ -84,7 +84,7 @@ pub fn find(wanted: Layout, current: Layout, fixed: Fixed) -> Replacements {
 
   // Whatever has a reason is replaced.
   claim every address: Address, name: Text {
-    if is_changed(wanted, current, fixed, address, name) { result.has(address) }
+    if changes_fixed_property(wanted, current, fixed, address, name) { result.has(address) }
   }
 
   claim every tie: Tie {
@@ -98,7 +98,7 @@ pub fn find(wanted: Layout, current: Layout, fixed: Fixed) -> Replacements {
   while followed < found.size {
     invariant 0 <= followed <= found.size and are_forced(wanted, current, fixed, found)
     invariant every address: Address, name: Text {
-      if is_changed(wanted, current, fixed, address, name) { found.has(address) }
+      if changes_fixed_property(wanted, current, fixed, address, name) { found.has(address) }
     }
 
     invariant every tie: Tie {
@@ -144,11 +144,12 @@ fn replace_holders(edit found: Replacements, ties: Set<Tie>) {
 
 fn changed_resources(wanted: Layout, current: Layout, fixed: Fixed) -> Replacements {
   claim every address, reason in result {
-    reason.cause is :changes and is_changed(wanted, current, fixed, address, reason.property)
+    reason.cause is :changes
+      and changes_fixed_property(wanted, current, fixed, address, reason.property)
   }
 
   claim every address: Address, name: Text {
-    if is_changed(wanted, current, fixed, address, name) { result.has(address) }
+    if changes_fixed_property(wanted, current, fixed, address, name) { result.has(address) }
   }
 
   var found = Replacements()

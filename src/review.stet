@@ -131,7 +131,7 @@ fn old_values(step: Step, before: Properties<Id>, after: Properties<Address>) ->
   match step {
     :create(_, properties) => {
       for name, value in properties {
-        if is_changed(before, name, value) { remarks[name] = was(before, name) }
+        if is_new_value(before, name, value) { remarks[name] = was(before, name) }
       }
 
       for name, _ in before {
@@ -139,7 +139,7 @@ fn old_values(step: Step, before: Properties<Id>, after: Properties<Address>) ->
       }
     }
     :update(_, _, changes) => for name, change in changes {
-      if change is :set(value) and not is_changed(before, name, value) { continue }
+      if change is :set(value) and not is_new_value(before, name, value) { continue }
       remarks[name] = was(before, name)
     }
     :delete(_, _) | :rename(_, _, _) => {}
@@ -148,9 +148,9 @@ fn old_values(step: Step, before: Properties<Id>, after: Properties<Address>) ->
   remarks
 }
 
-fn is_changed(before: Properties<Id>, name: Str, value: Value<Handle>) -> Bool {
+fn is_new_value(before: Properties<Id>, name: Str, value: Value<Handle>) -> Bool {
   previous = before.get(name) else return true
-  values.is_change(name, previous.map_links(id => Handle.known(id)), value)
+  values.differ(name, previous.map_links(id => Handle.known(id)), value)
 }
 
 fn was(before: Properties<Id>, name: Str) -> Text {

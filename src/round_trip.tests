@@ -48,11 +48,15 @@ fn layout_of(site: Site) -> Layout {
   })
 }
 
+fn properties_text<L: Shown>(heading: Str, properties: Properties<L>) -> Text {
+  syntax.block_text(heading, properties.map((name, value) => "{name} = {syntax.value_text(value)}"))
+}
+
 fn as_declarations(site: Site) -> Text {
   site.keys()
     .map(word => {
       properties = values.map_links(properties_of(word, site), target => "{address_of(target)}.id")
-      syntax.properties_text("{address_of(word)}", properties)
+      properties_text("{address_of(word)}", properties)
     })
     .join("")
 }
@@ -63,7 +67,7 @@ fn as_inventory(site: Site, last_number: i8) -> Text {
       .map(word => {
         properties =
           values.map_links(properties_of(word, site), target => Id { word: names[target] })
-        syntax.properties_text("{address_of(word)} @{names[word]}", properties)
+        properties_text("{address_of(word)} @{names[word]}", properties)
       })
       .join("")
 }
@@ -92,7 +96,7 @@ fn rewritten(text: Str) -> Text {
   if text.starts_with("for") { return script.parse(text).text(_ => script.Remarks {}) }
   if text.starts_with("last_id") { return inventory_file.text(inventory_file.parse(text)) }
   declarations.parse(text).layout
-    .map((address, properties) => syntax.properties_text("{address}", properties))
+    .map((address, properties) => properties_text("{address}", properties))
     .join("")
 }
 

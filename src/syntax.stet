@@ -253,7 +253,3 @@ pub fn block_text(heading: Str, lines: [Text]) -> Text {
   if lines.is_empty() { return "{heading} \{}\n" }
   "{heading} \{\n  {lines.join("\n  ")}\n}\n"
 }
-
-pub fn properties_text<L: Shown>(heading: Str, properties: Properties<L>) -> Text {
-  block_text(heading, properties.map((name, value) => "{name} = {value_text(value)}"))
-}

@@ -47,7 +47,7 @@ pub spec fn is_same<L: Equal>(name: Str, a: Value<L>, b: Value<L>) -> Bool {
 }
 
 // Returns whether `before` has to change for this property to have the value `after`.
-pub fn is_change<L: Key + Copy>(name: Str, before: Value<L>, after: Value<L>) -> Bool {
+pub fn differ<L: Key + Copy>(name: Str, before: Value<L>, after: Value<L>) -> Bool {
   claim result == not is_same(name, before, after)
 
   if before == after { return false }
