@@ -26,7 +26,8 @@ pub fn compile(take declared: Declarations, original: Inventory, fixed: Fixed) -
 
   // It's accepted, and leads to what was declared, with the values that stand.
   claim if succeeds {
-    spec renamed = renames.applied(original, renames.find(declared, original.ids()))
+    spec found = renames.find(declared, original.ids())
+    spec renamed = if found.is_empty() { original } else { renames.applied(original, found) }
     goal.layout(declared, renamed.layout()) returns wanted
       and script.parse(result) returns printed
       and runner.apply(printed, original, fixed) returns outcome
@@ -51,15 +52,16 @@ pub fn compile(take declared: Declarations, original: Inventory, fixed: Fixed) -
     succeeds and script.parse(result).only_renames()
   }
 
-  // It has no steps if the original is as declared.
+  // It has no steps if the inventory is as declared.
   claim if is_reached(declared, original.resources) {
     succeeds and script.parse(result).steps.is_empty()
   }
 
   plan = Plan(declared, original, fixed)
-  text = review.text(plan, inventory_file.fingerprint(original), fixed)
+  text = review.text(plan, original, fixed)
   printed = read_back(text, plan) else panic("the script doesn't say what was planned")
-  if not rehearse(printed, plan.wanted, original, fixed) {
+  Plan { wanted, .. } = take plan  // This frees the rest, to make room for the rehearsal.
+  if not rehearse(printed, wanted, original, fixed) {
     panic("the plan doesn't do what was declared")
   }
 

@@ -52,16 +52,20 @@ fn sources_of(
   prove every source: Address { recorded.has(source) == is_recorded(source, had) }
   prove every source: Address { held.has(source) == is_held(source, properties, origins) }
 
-  kept = origins.copies.filter(copying => {
-    if origins.starting.has(copying.property) {
+  var sources = origins.copies.filter_map(copying => {
+    is_listed = if origins.starting.has(copying.property) {
       is_used = properties.has(copying.property) and not had.has(copying.property)
       is_used or recorded.has(copying.source)
     } else {
       not held.has(copying.source)
     }
+
+    if is_listed { copying.source } else { none }
   })
 
-  Set.of(kept.map(copying => copying.source)).keys().sorted()
+  sources.sort()
+  sources.dedup()
+  sources
 }
 
 fn list_of_ids(addresses: [Address]) -> Value<Address> {

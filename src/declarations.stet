@@ -15,9 +15,11 @@ pub data Declarations {
   origins: Map<Address, Origins> = Map(),  // For each declaration that has a `?=` or a copy.
 }
 
-// The layout has every resource that's linked to, or that has origins.
+// The layout has every resource that's linked to, is copied from or has origins.
 pub spec fn Declarations.is_closed(self) -> Bool {
-  values.is_closed(@layout) and every address, _ in @origins { @layout.has(address) }
+  values.is_closed(@layout) and every holder, its in @origins {
+    @layout.has(holder) and every copying in its.copies { @layout.has(copying.source) }
+  }
 }
 
 pub fn parse(text: Str) -> Declarations {

@@ -13,6 +13,7 @@ pub fn Listing.new() -> Listing { Listing { lists: Map(), offsets: Map() } }
 
 // Reads what follows `was` in the declaration of `present`.
 pub fn Listing.read_list(edit self, edit input: Scanner, present: Address) {
+  var names = List<Address>()
   loop {
     start = syntax.next_offset(edit input)
     name = syntax.read_address(edit input, "a former name, as in server.web")
@@ -29,9 +30,11 @@ pub fn Listing.read_list(edit self, edit input: Scanner, present: Address) {
     }
 
     @offsets[name] = start
-    @lists.get_or_insert(present, []).push(name)
-    if not input.eat_token(",") { return }
+    names.push(name)
+    if not input.eat_token(",") { break }
   }
+
+  @lists[present] = names
 }
 
 // Refuses a former name that's declared with a `was` of its own, so that no rename has to wait for

@@ -60,7 +60,9 @@ pub fn layout(take declared: Declarations, current: Layout) -> Layout {
     }
 
     complete_properties(edit wanted[holder], origins, current.get(holder) else nothing)
-    check_targets(holder, wanted[holder], wanted)
+
+    // Only a value that stands can refer to a resource that isn't declared.
+    if not origins.starting.is_empty() { check_targets(holder, wanted[holder], wanted) }
   }
 
   wanted

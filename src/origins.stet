@@ -47,7 +47,9 @@ fn copies_in(address: Address, written: Properties<Reference>) -> List<Copying> 
         == (not _rest.has(copying.property) and has_copy(address, written, copying))
     }
 
-    copies.append(value.links().filter_map(reference => {
+    references = value.links()
+    if references.is_empty() { continue }
+    copies.append(references.filter_map(reference => {
       source = reference.target.address
       if reference.is_copy() and source != address { Copying { property, source } } else { none }
     }))

@@ -12,9 +12,9 @@ import ./values { Address, Id, Layout }
 
 pub data Plan {
   renames: List<Rename>,   // These come first.
-  renamed: Inventory,      // The inventory as they leave it.
+  ids: Map<Address, Id>,   // The id at each address, once they're made.
   wanted: Layout,          // What counts as declared.
-  planned: List<Planned>,  // The steps that lead from `renamed` to `wanted`.
+  planned: List<Planned>,  // The steps that then lead to `wanted`.
 }
 
 pub fn Plan.new(take declared: Declarations, original: Inventory, fixed: Fixed) -> Plan {
@@ -22,12 +22,12 @@ pub fn Plan.new(take declared: Declarations, original: Inventory, fixed: Fixed) 
 
   // Each part is what its stage gives, so that stage's claims hold of it.
   claim if succeeds {
-    renames.find(declared, original.ids()) returns found
-      and identical(result.renames, found)
-      and identical(result.renamed, renames.applied(original, found))
-      and goal.layout(declared, result.renamed.layout()) returns wanted
+    spec found = renames.find(declared, original.ids())
+    spec renamed = if found.is_empty() { original } else { renames.applied(original, found) }
+    identical(result.renames, found)
+      and goal.layout(declared, renamed.layout()) returns wanted
       and identical(result.wanted, wanted)
-      and planner.plan(wanted, result.renamed.layout(), result.renamed.ids(), fixed) returns planned
+      and planner.plan(wanted, renamed.layout(), renamed.ids(), fixed) returns planned
       and identical(result.planned, planned)
   }
 
@@ -46,17 +46,22 @@ pub fn Plan.new(take declared: Declarations, original: Inventory, fixed: Fixed) 
     succeeds and result.renames.is_empty() and result.planned.is_empty()
   }
 
-  ids = original.ids()
-  proof reached_has_declared_names(declared, original.resources, ids)
-  found = renames.find(declared, ids)
-  renamed = renames.applied(original, found)
-  current = renamed.layout()
+  // The renames come first. If there are none, the inventory needn't be copied.
+  original_ids = original.ids()
+  proof reached_has_declared_names(declared, original.resources, original_ids)
+  found = renames.find(declared, original_ids)
+  renamed = if found.is_empty() { original } else { renames.applied(original, found) }
+  (current, ids) = (renamed.layout(), renamed.ids())
+
+  // What counts as declared depends on the renamed inventory.
   proof goal.reached_asks_nothing(declared, current, renamed.resources)
   wanted = goal.layout(declared, current)
+
+  // The other steps make up the difference.
   proof layout_decides(wanted, current, renamed.resources)
-  planned = planner.plan(wanted, current, renamed.ids(), fixed)
+  planned = planner.plan(wanted, current, ids, fixed)
   renames.check_reused_names(found, wanted, planned)
-  Plan { renames: found, renamed, wanted, planned }
+  Plan { renames: found, ids, wanted, planned }
 }
 
 // Returns how many steps it has.

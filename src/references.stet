@@ -9,7 +9,7 @@ pub type Resolved = Map<Slot, Value<Address>>
 
 // `source` is the text that the blocks were read from, to say where a mistake is.
 pub fn resolve_all(blocks: Blocks, source: Scanner) -> Resolved {
-  claim if succeeds { keeps_every_id(blocks, result) }
+  claim if succeeds { has_every_target(blocks) and keeps_every_id(blocks, result) }
   claim if succeeds {
     every address: Address {
       if is_linked(result, address) { blocks.has(address) }
@@ -26,11 +26,7 @@ pub fn resolve_all(blocks: Blocks, source: Scanner) -> Resolved {
 }
 
 fn check_all(blocks: Blocks, source: Scanner) {
-  claim if succeeds {
-    every _, block in blocks {
-      every _, value in block.properties { names_only_declared(value, blocks) }
-    }
-  }
+  claim if succeeds { has_every_target(blocks) }
 
   for _, block in blocks {
     for _, value in block.properties {
@@ -175,6 +171,12 @@ fn look_up(target: Slot, resolved: Resolved) -> Value<Address> {
 spec fn names_only_declared(value: Value<Reference>, blocks: Blocks) -> Bool {
   every reference: Reference {
     if value.mentions(reference) { blocks.has(reference.target.address) }
+  }
+}
+
+pub spec fn has_every_target(blocks: Blocks) -> Bool {
+  every _, block in blocks {
+    every _, value in block.properties { names_only_declared(value, blocks) }
   }
 }
 

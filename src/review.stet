@@ -1,6 +1,7 @@
 // Writes a plan out for its reviewer, with a summary, why each step is there, and what it replaces.
 import ./fixed { Fixed }
-import ./inventory { has_unique_addresses }
+import ./inventory { Inventory }
+import ./inventory_file
 import ./plan { Plan }
 import ./planner { Planned }
 import ./script { Handle, Remarks, Script, Step }
@@ -8,21 +9,19 @@ import ./slips
 import ./syntax
 import ./values { Address, Id, Layout, Properties, Value }
 
-// The fingerprint is that of the original inventory, before any rename.
-pub fn text(plan: Plan, fingerprint: Str, fixed: Fixed) -> Text {
-  proved require has_unique_addresses(plan.renamed.resources)
-
+// `original` is from before the renames, so its resources are looked up by id and not by name.
+pub fn text(plan: Plan, original: Inventory, fixed: Fixed) -> Text {
   steps = plan.renames.map(rename => rename.step()) + plan.planned.map(planned => planned.step)
-  ids = plan.renamed.ids()
-  body = Script { fingerprint, steps }.text(at => {
+  body = Script { fingerprint: inventory_file.fingerprint(original), steps }.text(at => {
     if plan.renames.get(at) is some(rename) {
       Remarks { above: "Rename {rename.from} to {rename.to}." }
     } else {
-      remarks_on(plan.planned[at - plan.renames.size], plan, ids)
+      remarks_on(plan.planned[at - plan.renames.size], plan, original)
     }
   })
 
-  warnings = pasted_id_warnings(plan) + misspelling_warnings(plan, unused_entries(fixed, plan))
+  warnings = pasted_id_warnings(plan)
+    + misspelling_warnings(plan, unused_entries(fixed, plan.wanted, original))
   notes = warnings.map(warning => "# Warning: {warning}\n").join("")
   "# {summary(plan)}\n{notes}{body}"
 }
@@ -61,17 +60,17 @@ fn misspelling_warnings(plan: Plan, unused: [Text]) -> List<Text> {
 }
 
 // Returns the fixed entries whose property no resource of that kind has, or is declared to have.
-fn unused_entries(fixed: Fixed, plan: Plan) -> List<Text> {
+fn unused_entries(fixed: Fixed, wanted: Layout, original: Inventory) -> List<Text> {
   var unused = Set<Text>()
   for kind, names in fixed.by_kind {
     for name in names { unused.add("{kind}.{name}") }
   }
 
-  for address, properties in plan.wanted {
+  for address, properties in wanted {
     for name, _ in properties { unused.swap_remove("{address.kind}.{name}") }
   }
 
-  for _, resource in plan.renamed.resources {
+  for _, resource in original.resources {
     for name, _ in resource.properties { unused.swap_remove("{resource.address.kind}.{name}") }
   }
 
@@ -92,12 +91,11 @@ fn summary(plan: Plan) -> Text {
     + "in {plan.size().with_noun("step", "steps")}."
 }
 
-// `ids` has the id at each address in the renamed inventory.
-fn remarks_on(planned: Planned, plan: Plan, ids: Map<Address, Id>) -> Remarks {
+fn remarks_on(planned: Planned, plan: Plan, original: Inventory) -> Remarks {
   address = planned.step.address()
   var remarks = Remarks { above: explanation(planned, plan.wanted) }
-  if ids.get(address) is some(id) and plan.wanted.get(address) is some(after) {
-    remarks.beside = old_values(planned.step, plan.renamed.resources[id].properties, after)
+  if plan.ids.get(address) is some(id) and plan.wanted.get(address) is some(after) {
+    remarks.beside = old_values(planned.step, original.resources[id].properties, after)
   }
 
   remarks
