@@ -1,22 +1,28 @@
 # stepwise
 
-Shows exactly what a configuration change will do. It compiles declarations of servers and networks
-to an ordered script of rename, create, update and delete steps, following the effects of each
-replacement, and applies that script to a made-up inventory.
+Stepwise shows exactly what a configuration change will do, before you make it. You give it three files:
+- The **declarations** describe the servers, networks and other resources that you want.
+- The **inventory** lists the resources that exist now.
+- The **fixed list** names the properties that can't be changed in place.
+
+The `plan` command prints a script of rename, create, update and delete steps, with the reason for each.
+Changing a fixed property replaces its resource, and the plan follows the effects of that on the others.
+Once you've read the script, the `apply` command runs it. The inventory is made up, so `apply` changes only
+that file and never touches a real server.
 
 ## Try it
 
-Build it with `stet build`, which writes tmp/main. The example upgrades a database's image.
+Run these commands from the top of the project. The example upgrades a database's image.
 
 ```sh
+stet build
 cp example/* tmp/ && cd tmp
 ./main plan site.decl --inventory site.inventory --fixed site.fixed > change.steps
 cat change.steps
-./main apply change.steps --inventory site.inventory --fixed site.fixed
-./main plan site.decl --inventory site.inventory --fixed site.fixed   # no steps
 ```
 
-This is change.steps. `<server.db.id>` is a placeholder for an id that's known only after creation.
+The image is fixed, so the script replaces the database and points the web server at the new one.
+`<server.db.id>` is a placeholder for an id that's known only after creation.
 
 ```
 # 0 to add, 1 to change in place, 1 to replace and 0 to remove, in 3 steps.
@@ -40,52 +46,60 @@ delete server.db @server-3
 end
 ```
 
-Now change the network's `cidr` in site.decl and plan again, to see one replacement force three more.
+Now apply the script, and plan again to see that nothing is left to do.
 
-`apply -` reads the script from standard input. The exit code is 1 for a mistake in a file or a
-change that's refused, 2 for a bad command line or a file that can't be read or saved, and 3 if
-output was lost. Giving `--inventory` or `--fixed` twice is a bad command line, even with the same file.
-
-## Renaming a resource
-
-List its former names after `was`, and bring the references to it up to date. You may list several,
-since staging and production may be at different ones.
+```sh
+./main apply change.steps --inventory site.inventory --fixed site.fixed
+./main plan site.decl --inventory site.inventory --fixed site.fixed
+```
 
 ```
-network.prod was network.main, network.default {
-  name = "prod"
-  cidr = "10.0.0.0/16"
+created server.db @server-6
+updated server.web @server-4
+deleted server.db @server-3
+Applied 3 steps.
+# No steps: the inventory is as declared.
+for inventory d07439fc66e677bd0f71f623742b5441
+
+end
+```
+
+If you then change the network's `cidr` in site.decl and plan again, one replacement forces three more.
+
+`apply -` reads the script from standard input. The exit code is 1 for a mistake in a file or a change
+that's refused, 2 for a bad command line or a file that can't be read or saved, and 3 if output was lost.
+Giving `--inventory` or `--fixed` twice is a bad command line, even with the same file.
+
+## Declarations
+
+A declaration is a block that gives one resource a `kind.name` and its properties. Any kind and any
+property will do, and the blocks may come in any order. Every resource gets an `id` when it's created.
+
+```
+server.web {
+  subnet = subnet.apps.id             # This reference gives that resource's id.
+  name = "${network.main.name}-web"   # This one copies a property, here inside a text.
+  ports = [80, 443]
+  public = true
 }
 ```
 
-It keeps its id and its properties, and the rest of the plan is as if it already had the new name.
+A value is a text, a whole number, `true`, `false`, or a list of those. A text's escapes are `\n`, `\t`,
+`\"`, `\\`, `\$` and `\u{e9}`.
 
-```
-# Rename network.main to network.prod.
-rename network.main @network-1 to network.prod
-```
+### Copying a property
 
-A former name has to be of the same kind, can't be the resource's own name, and can be listed only once
-in the file. It may be declared again as another resource, which is then what a reference to it means.
-But that one can't have a `was` of its own, so a swap takes several plans.
+One resource *refers to* another when a property holds the other's id, and nothing is deleted while another
+resource refers to it. A copied value doesn't show where it came from, so the plan records that in a property
+such as `copies_from = [@network-1]`. It lists another resource exactly when:
+- a `=` property copies from it, and no `=` property holds its id; or
+- a `?=` property (see below) copies from it, and either this plan uses that starting value, or the
+  inventory's `copies_from` lists it already.
 
-`plan` looks in the inventory for the present name, and for the former names that aren't declared again.
-Only if none of those is there does it look for those that are.
-- If it finds none, the resource is added as usual.
-- If it finds just the present name, nothing is renamed, so `was` can stay, within the limits below.
-- If it finds just one former name, that resource is renamed.
-- If it finds several, it names them all and stops.
+You can't declare `copies_from`, or list it as fixed. The order of its ids doesn't count as a change, though
+a step that sets it sorts them by their declared names.
 
-So a former name that's declared again has limits. Take `server.archive was server.db`, beside a new
-server.db.
-- If the inventory has both names, the rename is taken as done.
-- If server.archive is later deleted elsewhere, that `was` finds the new server.db. The files can't tell
-  which you meant, so `plan` refuses to both rename it and replace it. Drop the former name, or rename in
-  a plan of its own.
-- Such a rename still goes ahead if nothing replaces the resource. So drop that former name once every
-  inventory has been renamed.
-
-## Giving a property only a starting value
+### Giving a property only a starting value
 
 If a property is managed elsewhere once its resource exists, write `?=` in place of `=`.
 
@@ -98,180 +112,148 @@ server.web {
 
 If the inventory's resource has the property, its value there *stands*, and counts as declared, even if
 it's fixed. It's kept through a rename or a replacement, so a large server doesn't come back small. A
-resource that's new, or lacks the property, gets the starting value. Going back to `=` sets the declared
-value again, and dropping the line removes the property.
+resource gets the starting value if it's new, never had the property, or had it removed elsewhere. Going
+back to `=` sets the declared value again, and dropping the line removes the property.
 
-- A reference can't copy a `?=` property. A starting value is checked for mistakes even if it isn't used.
-- An id in a value that stands is a reference like any other, so it follows that resource's replacement.
-  If that resource is no longer declared, `plan` names the property and stops. Declare the resource
-  again, or set the property with `=` for one plan.
-- The warning about a pasted id goes by the value that stands.
+- No reference can copy a `?=` property, even in the same resource. A starting value is checked for
+  mistakes even if it isn't used.
+- An id in a value that stands follows that resource's replacement, even if that replaces its holder too.
+  If that resource is no longer declared, `plan` names the property and stops. Declare the resource again,
+  or set the property with `=` for one plan.
 - `?=` is a mistake in an inventory or a script, though an edited script may still set the property.
 
-Other writers, such as an autoscaler, have to pause while `apply` runs. A write to the inventory in the
-instant that `apply` saves can be lost, and `apply` still exits with 0.
+### Renaming a resource
 
-## The files
-
-In all of them, `#` begins a comment, and lines end in LF or CR LF. So that a file reads as it looks,
-other line breaks, control characters (but for tab) and marks that change the direction of text are
-refused, even in a comment. In a text, write them as escapes.
-
-**Declarations** are blocks named `kind.name`, in any order. Any kind and any property will do.
+If you only change a resource's name, the plan removes it and adds another. To keep its id and its
+properties, list its former names after `was`, and bring the references to it up to date. You may list
+several, since staging and production may be at different ones.
 
 ```
-server.web {
-  subnet = subnet.apps.id             # a reference: that resource's id
-  name = "${network.main.name}-web"   # a reference that copies a property, here inside a text
-  ports = [80, 443]
-  public = true
+network.prod was network.main, network.default {
+  name = "prod"
+  cidr = "10.0.0.0/16"
 }
 ```
 
-A value is a text, a whole number, `true`, `false`, or a list of those. A text's escapes are `\n`,
-`\t`, `\"`, `\\`, `\$` and `\u{e9}`. Every resource gets an `id` when it's created.
+The script then begins with `rename network.main @network-1 to network.prod`, and the rest of it is as if
+the resource already had the new name.
 
-A number of several digits can't begin with 0, even after a minus sign, in declarations, inventories or
-scripts. Write `"0644"` or `644`.
+A former name has to be of the same kind, can't be the resource's own name, and can be listed only once
+in the file. It may be declared again as another resource, which is then what a reference to it means.
+But that one can't have a `was` of its own, so a swap takes several plans.
 
-Scripts and the saved inventory write these invisible characters as escapes, as in
-`"postgres-16\u{200b}"`: U+00A0, U+00AD, U+2000 to U+200D, U+202F, U+205F to U+2064, and U+FEFF. You may
-still write them unescaped in any file. Letters that merely look alike aren't pointed out.
+`plan` looks in the inventory for the present name, and for the former names that aren't declared again.
+Only if none of those is there does it look for those that are.
+- If it finds none, the resource is added as usual.
+- If it finds just the present name, nothing is renamed, so `was` can stay, within the limits below.
+- If it finds just one former name, that resource is renamed.
+- If it finds several, it names them all and stops.
 
-A copied value doesn't show where it came from. So the plan gives a resource that copies from others a
-property such as `copies_from = [@network-1]`, which keeps them from being deleted before it. That lists
-another resource exactly when:
-- a `=` property copies from it, and no `=` property holds its id; or
-- a `?=` property copies from it, and either this plan uses that starting value, or the inventory's
-  `copies_from` lists it already.
+## The other files
 
-An inventory that lacks such a record gets it by an update in the next plan, and until then, deletes aren't
-ordered by that copy. But a starting value's record that's already lost doesn't come back, since nothing
-shows that the value was used. Nor does a copy without a record get one by going from `=` to `?=`.
+**The inventory** has the same blocks, with ids such as `@subnet-2` (see example/site.inventory). Start
+from an empty file, or describe what exists by hand. `apply` rewrites it sorted, without comments.
 
-You can't declare `copies_from`, or list it as fixed. The order of its ids doesn't count as a change, though
-a step that sets it sorts them by their declared names.
+**The fixed list** has entries such as `server.image`. It may be a provider's whole manual.
 
-**The fixed list** names the properties that can't be changed in place, such as `server.image`.
-It may be a provider's whole manual, so an entry that's *unused* is no mistake in itself. That's one whose
-property no resource of its kind has, in the declarations or the inventory. But a plan warns you if an
-update sets or unsets a property that's one slip from an unused entry:
+**A script** begins with a fingerprint of the inventory that it was planned for. The renames come first,
+sorted by their new names, and then the creates, the updates and the deletes, so a resource and its
+replacement exist together for a while. If resources refer to each other in a cycle, a property that isn't
+fixed is put off until after the creates, or unset before the deletes. A cycle of fixed properties can't be
+created or deleted, so `plan` names it and stops.
 
-```
-# Warning: server.image is changed in place, and the fixed list has server.imgae, which nothing uses.
-```
+You may edit a script, and `apply` will still refuse a step that breaks a reference or changes a fixed
+property. A rename may go anywhere, with a real id and not a placeholder, and later steps have to use the
+new name. It's refused if the kind would change, or if any resource has the new name at that point.
 
-A *slip* adds, drops or changes one character of the whole `kind.property`, or swaps two neighbors. A
-capital differs from its small letter. A worse misspelling isn't noticed.
+**In every file,** `#` begins a comment, and lines end in LF or CR LF. A number of several digits can't
+begin with 0, even after a minus sign, so write `"0644"` or `644`. So that a file reads as it looks, other
+line breaks, control characters (but for tab) and marks that change the direction of text are refused, even
+in a comment. In a text, write them as escapes.
 
-**The inventory** has the same blocks, with ids such as `@subnet-2` (see example/site.inventory).
-Start from an empty file, or describe what exists by hand. `apply` rewrites it sorted, without
-comments. One resource *refers to* another when a property holds the other's id. Plain text never
-does, but a plan warns you if a declared text has an id that it deletes, as a whole name.
+Scripts and the saved inventory also write these invisible characters as escapes, though you don't have to:
+U+00A0, U+00AD, U+2000 to U+200D, U+202F, U+205F to U+2064, and U+FEFF.
 
-**A script** has the renames first, sorted by their new names, then the creates, the updates and the
-deletes. If resources refer to each other in a cycle, a property that isn't fixed is set after the
-creates, or unset before the deletes. A cycle of fixed properties can't be created or deleted, so `plan`
-names it and stops. You may edit a script, and `apply` will still refuse a step that breaks a reference
-or changes a fixed property.
+## Warnings
 
-A step such as `rename network.main @network-1 to network.prod` changes only that resource's name. You may
-put one anywhere, with a real id and not a placeholder, and later steps have to use the new name. It's
-refused if the kind would change, or if any resource has the new name at that point.
+A plan warns you of two likely mistakes, in comments at the top of its script.
+- A text has, as a whole name, the id of a resource that the plan deletes. Such a pasted id isn't a
+  reference. For a `?=` property, the warning goes by the value that stands.
+- An update sets or unsets a property that's one slip from an unused fixed entry, such as `server.imgae`.
+  An entry is *unused* if no resource of its kind has that property, in the declarations or the inventory.
+  A *slip* adds, drops or changes one character of the whole `kind.property`, or swaps two neighbors. A
+  capital differs from its small letter.
+
+## Limits
+
+- The fingerprint goes by contents, so a script runs on any inventory with the same contents.
+- A script that was cut short is refused, but a cut in any other file may go unnoticed.
+- Other writers, such as an autoscaler, have to pause while `apply` runs. A write to the inventory in the
+  instant that `apply` saves can be lost, and `apply` still exits with 0.
+- Adding a fixed `?=` property replaces a resource that lacks it.
+- In a cycle, a copy's source can be deleted first, and the order of the declarations decides what's put off.
+- If the inventory lacks a copy's record, deletes aren't ordered by that copy until the next plan adds it.
+  But a starting value's record that's lost doesn't come back, since nothing shows that the value was used.
+  Nor does a copy with no record get one by going from `=` to `?=`.
+- `"server.db.id"` in quotes is plain text, and a misspelled former name gets no warning. Nor does a fixed
+  entry that's more than one slip off, or a letter that merely looks like another.
+- A former name that's declared again can be misread, so drop it once every inventory has been renamed.
+  Take `server.archive was server.db`, beside a new server.db. If the inventory has both names, the rename is
+  taken as done. If server.archive is later deleted elsewhere, that `was` finds the new server.db, and renames
+  it. `plan` refuses only if it would also replace it, and then you have to drop the former name, or rename
+  in a plan of its own.
 
 ## How sure it is
 
-The proofs are about runs that don't panic. They start from what the files were read as, since the
-readers' grammar is only tested. Below, a value that stands counts as declared, and the order in
-`copies_from` doesn't matter.
+**These rules are proved** for every run that doesn't stop at a bug. The proofs start from what the files
+were read as. A value that stands counts as declared, and the order in `copies_from` doesn't matter.
+- A plan aims for every declared resource, property and id, and adds nothing but `copies_from`, which follows
+  the rule above. It keeps each value that stands, and is refused if one refers to a resource that's removed.
+- Nothing is deleted while another resource refers to it. That protects a copy's source only while the
+  resource that copied it holds its id, in `copies_from` or in another property.
+- A resource is replaced exactly when a fixed property changes, or holds the id of one that has to be
+  replaced. A plan creates just what's new or replaced, and deletes just what's replaced or not declared.
+- No update changes a fixed property, and no placeholder is used before its create. A cycle that's refused
+  is a real cycle of fixed properties.
+- A resource is renamed exactly when its declaration finds it under a former name and finds no other. It
+  keeps its id and its properties, and isn't deleted if that former name is declared again. If the renames
+  leave the inventory as declared, there are no other steps.
+- `apply` runs a script, even an edited one, only if the fingerprint matches. If it succeeds, it has carried
+  out every step in order, changed nothing else and saved the result. No reference ever dangles, no two
+  resources are left with one name, and a new id is unused and numbered above the inventory's `last_id`.
+- `plan` writes to no file, and succeeds only if it printed the whole script.
+- Each pair that the search for misspellings finds is one slip apart.
 
-The proofs about deleting go by the ids that the inventory holds. So they protect the source of a copy
-only while the resource that copied it has its id, in `copies_from` or in another property.
+**These are checked on every run.** Before `plan` prints a script, it reads the text back, rehearses it on a
+copy of the inventory, and compares the result with the declarations. Before `apply` saves the inventory, it
+reads that text back too. A check that fails is a bug, and stops the program with exit code 101. From these
+checks, it's proved that applying a plan leaves what was declared, and that planning again gives no steps.
 
-**Proved of the declarations,** once their references are followed, and with each `?=` read as `=`
-(`layout_of` in src/declarations.stet)
-- No resource or property is lost, and none but `copies_from` is added.
-- Each resource is given the id of every other one that it names, in a value or in `copies_from`.
+**The rest is only tested,** partly by comparing random histories of edits with a slow, plain model.
+- The checks above never fail, and `apply` accepts a valid script that was edited by hand.
+- The files are read and written as described, their mistakes are reported, and each copy gets the right value.
+- The fingerprint tells different contents apart, and no id in a hand-written inventory is given out again.
+- No update is needless, and a property is put off or unset early only in a cycle.
+- Renames are sorted, and renaming in the declarations changes no value.
+- The summary, the comments, the warnings, the refusals' messages and the log are right.
+- The commands use the files that they're given, and `apply` saves everything or nothing despite a crash, a
+  power cut or another run beside it.
+- A change to 30,000 or 50,000 servers takes a few seconds at most.
 
-**Proved of the renames** (src/renames.stet and src/compiler.stet)
-- A resource is renamed exactly when a declaration finds it under a former name, and finds no other (see
-  "Renaming a resource"). If a declaration finds several, there's no script, and the refusal has them all.
-- No plan deletes a resource that it renames from a name that's declared again. The check for that refuses
-  no other plan.
-- If the inventory is as declared once those renames are made, the script has only renames.
+## The code
 
-**Proved of the values that stand,** in the renamed inventory (src/goal.stet and src/copies.stet)
-- If a property is declared with `?=` and the inventory has a value for it, the plan aims for that value.
-  For every other property but `copies_from`, it aims for the declared or starting value.
-- If a value that stands refers to a resource that's no longer declared, there's no script.
-- If a declaration has a `?=`, the plan aims for just the `copies_from` that "The files" describes. So a
-  starting value's copy stays on record whatever the other properties hold, and a copy that's made with `=`
-  never relies on an id in a `?=` property.
+Run `stet prove` and `stet test --scripts` to check all of that. Start reading in src/ at `Plan.new` in
+plan.stet, which has a plan's stages.
 
-Finding a declaration's `?=` properties and its copies is only tested.
+| Job | Modules |
+|-|-|
+| Read the declarations | declarations, which uses blocks, former_names, references and origins |
+| Find the renames | renames |
+| Work out what counts as declared | goal and copies |
+| Choose and order the steps | planner, replacements and ordering, with the rules in plan_rules |
+| Print and rehearse a script | compiler, review and slips |
+| Apply a script | runner and inventory, with the rules in meaning |
+| Read and write the other files | inventory_file, fixed and script, which share syntax and values |
 
-**Proved of the rest of every plan,** which starts from the renamed inventory (src/planner.stet, in the
-terms of src/plan_rules.stet)
-- A resource is deleted only after every other one that referred to it has been deleted, or has had
-  that property set or unset. No step puts a deleted resource's id in a property.
-- A placeholder is used only after its create, and no update sets or unsets a fixed property.
-- A resource is replaced only if a fixed property changes, or holds the id of a resource whose own
-  replacement is forced. Every such resource is replaced.
-- It creates exactly the resources that are new or replaced, and deletes exactly those that are
-  replaced or no longer declared. If the inventory is as declared, it has no steps.
-- The planner gives up only at a real cycle of fixed properties, whose members all have to be created
-  or all deleted.
-- The planner's view of the inventory has just the inventory's resources, properties and ids.
-
-That the steps set the declared values, and that no create or delete is repeated, isn't proved of the
-planner. It's checked on every run, by the rehearsal below.
-
-**Proved of the search for misspellings** (src/slips.stet). Each pair that it finds is one slip apart. That
-it misses none, and which properties and entries it's given, are only tested.
-
-**Proved of applying any script,** even an edited one (src/runner.stet, in the terms of src/meaning.stet)
-- It runs only if it has the inventory's fingerprint.
-- If it's accepted, every step was carried out in order, each placeholder became the id that its create
-  gave out, no other resource or property changed, and no two resources are left with one address.
-- The inventory never holds a reference to a resource that doesn't exist, even between steps. It
-  allows a delete exactly when the resource exists and no other refers to it.
-- An update never changes, adds or removes a fixed property.
-- A renamed resource keeps its id, its kind and its properties, and no resource had its new name at that
-  point.
-- A new id isn't in use, and its number is above `last_id`, which never falls.
-- `apply` writes only by one update of a file, and `plan` writes to no file.
-- `apply` prints its log, or succeeds, only once that update has succeeded. `plan` succeeds only if it
-  printed the whole script.
-
-**Checked on every run.** A check that fails is a bug, and stops the program with exit code 101.
-- Before `plan` prints a script, it reads that text back and compares its steps with the planned ones.
-  Then it rehearses it on a copy of the inventory, and compares the result with the declarations.
-- Before `apply` saves the inventory, it reads that text back and compares it with what it should hold.
-
-**Proved from those checks** (`planning_again_gives_no_steps` in src/compiler.stet). If `plan` prints a
-script, and `apply` runs it on the same inventory file and fixed list, then the saved text reads as
-what was declared, and planning again gives no steps, whatever former names are listed then. So a slip in
-a file's format can stop a run, but can't break this rule.
-
-**Only tested**
-- That those checks never fail, and that `apply` accepts a valid script that was edited by hand. Random
-  histories of edits, with two kinds of resource and every form of value, are compared with a plain
-  model. Some have starting values, and changes that are made elsewhere. Generated sites with awkward
-  names and texts go through all three formats.
-- What the files' syntax means, the values that references come to, and that the fingerprint tells
-  inventories apart.
-- Which former names are mistakes, the order of the renames, and which of several a refusal names. That
-  renaming in the declarations leaves their values as they were, and that a script of renames leaves
-  `last_id` alone.
-- The mistakes in using `?=`, and that a resource with no value that stands is planned just as with `=`,
-  but for `copies_from`.
-- Which characters are written as escapes.
-- The script's summary, comments and warnings, and the log that `apply` prints.
-- That no update is needless or repeated. The rehearsal only compares the end result.
-- That `last_id` covers the ids in an inventory that was written by hand, so that none comes back.
-- That a property is put off, or unset early, only if it's part of a cycle.
-- That the commands use the files that they're given, and that `apply` saves everything or nothing
-  despite a crash, a power cut or another run beside it.
-- Size: a chain of 30,000 servers is built, replaced and removed in a few seconds. A change to 50,000
-  servers, with a fixed list of 10,000 entries, is planned in a second or two. Renaming 50,000 servers
-  takes about as long as replacing them. So does replacing 50,000 that have starting values.
+Longer proofs are in src/proofs. Each module's tests are beside it, and those that run a whole command are
+in src/commands. The slow model is src/model.tests, and the scripts in test/ try large inputs.
