@@ -84,8 +84,8 @@ server.web {
 }
 ```
 
-A value is a text, a whole number, `true`, `false`, or a list of those. A text's escapes are `\n`, `\t`,
-`\"`, `\\`, `\$` and `\u{e9}`.
+A value is a text, a whole number, `true`, `false`, or a list of those. Texts and lists may be of any
+length. A text's escapes are `\n`, `\t`, `\"`, `\\`, `\$` and `\u{e9}`.
 
 ### Copying a property
 
@@ -213,11 +213,11 @@ were read as. A value that stands counts as declared, and the order in `copies_f
   resource that copied it holds its id, in `copies_from` or in another property.
 - A resource is replaced exactly when a fixed property changes, or holds the id of one that has to be
   replaced. A plan creates just what's new or replaced, and deletes just what's replaced or not declared.
-- No update changes a fixed property, and no placeholder is used before its create. A cycle that's refused
-  is a real cycle of fixed properties.
-- A resource is renamed exactly when its declaration finds it under a former name and finds no other. It
-  keeps its id and its properties, and isn't deleted if that former name is declared again. If the renames
-  leave the inventory as declared, there are no other steps.
+- No update changes a fixed property, and no placeholder is used before its create. If `plan` says that
+  resources can't be put in order, they really form a cycle of fixed properties.
+- A resource is renamed exactly when its declaration finds it under a former name and finds no other. The
+  rename changes only its name, and the plan doesn't delete it if that former name is declared again. If the
+  renames leave the inventory as declared, there are no other steps.
 - `apply` runs a script, even an edited one, only if the fingerprint matches. If it succeeds, it has carried
   out every step in order, changed nothing else and saved the result. No reference ever dangles, no two
   resources are left with one name, and a new id is unused and numbered above the inventory's `last_id`.
